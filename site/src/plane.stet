@@ -8,6 +8,24 @@ pub fn point(x: F64, y: F64) -> Point { vec2(x, y) }
 
 pub fn distance(a: Point, b: Point) -> F64 { (b - a).length() }
 
+// A line is a list of points, joined by straight steps.
+pub fn length_of(line: [Point]) -> F64 {
+  var length = 0.0
+  for i in 1..line.size { length += distance(line[i - 1], line[i]) }
+  length
+}
+
+pub fn distance_to_line(place: Point, line: [Point]) -> F64 {
+  var nearest = F64.infinity()
+  for i in 1..line.size {
+    step = line[i] - line[i - 1]
+    along = (place - line[i - 1]).dot(step) / max(step.length_squared(), 1e-12)
+    nearest = min(nearest, distance(place, line[i - 1] + step * along.clamp(0.0, 1.0)))
+  }
+
+  nearest
+}
+
 // The angle in radians that turns `from` to point along `to`. It's positive for a turn to the
 // right, which is clockwise on the screen.
 pub fn angle_between(from: Point, to: Point) -> F64 { from.cross(to).atan2(from.dot(to)) }
@@ -37,3 +55,5 @@ expect Direction.of(point(0, 0)) is none
 expect Direction.of(point(F64.nan(), 1)) is none
 expect angle_between(point(1, 0), point(0, 5)).to_degrees() == 90.0
 expect distance(rotated(point(2, 0), 90.0.to_radians()), point(0, 2)) < 1e-12
+expect distance_to_line(point(5, 4), [point(0, 0), point(10, 0)]) == 4.0
+expect distance_to_line(point(13, 4), [point(0, 0), point(10, 0)]) == 5.0

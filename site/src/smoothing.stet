@@ -1,5 +1,5 @@
 // Takes the shake out of a stroke, and leaves its corners sharp.
-import ./plane { Point, distance }
+import ./plane { Point, distance, length_of }
 
 // The distance between one point of a smoothed line and the next, roughly.
 pub const spacing = 4.0
@@ -25,12 +25,6 @@ pub fn smooth_lines(places: [Point]) -> List<List<Point>> {
 
   lines.push(blurred(line[from..]))
   lines
-}
-
-pub fn length_of(line: [Point]) -> F64 {
-  var length = 0.0
-  for i in 1..line.size { length += distance(line[i - 1], line[i]) }
-  length
 }
 
 // A fast hand leaves few points and a slow one leaves many, so this spreads them evenly.

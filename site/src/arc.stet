@@ -1,0 +1,57 @@
+// A simple arc is a piece of a parabola, so it can bend only one way.
+import ./plane { Point, angle_between, distance, point, rotated }
+
+// Places on an arc are named by a fraction, which is 0 at its start and 1 at its end. The tangents
+// at those two meet at `control`.
+pub data Arc { start: Point, control: Point, end: Point }
+
+// Rays can't crowd along a line that's dead straight, so every arc bows out by about this much.
+const least_bow = 2.0
+
+// An arc that leans far more at one end than at the other would put all its bend in one spot.
+const most_lopsided = 3.0
+
+// The arc from `start` to `end` whose tangents there make about the angles `lead` and `trail` with
+// its chord.
+pub fn Arc.between(start: Point, end: Point, lead: F64, trail: F64, bends_right: Bool) -> Arc {
+  chord = distance(start, end)
+  if chord < 1.0 { return Arc.dot(start) }
+
+  least = min(4.0 * least_bow / chord, 0.12)
+  first = max(lead, trail / most_lopsided).clamp(least, 1.0)
+  second = max(trail, lead / most_lopsided).clamp(least, 1.0)
+
+  // This is the law of sines, in the triangle that the chord makes with the two tangents.
+  share = second.sin() / (first + second).sin()
+  control = start + rotated(end - start, if bends_right { -first } else { first }) * share
+  Arc { start, control, end }
+}
+
+// An arc so small that its light looks like a single spark.
+pub fn Arc.dot(at: Point) -> Arc {
+  Arc { start: at + point(0, -4), control: at + point(2, 0), end: at + point(0, 4) }
+}
+
+pub fn Arc.at(self, fraction: F64) -> Point {
+  @start.mix(@control, fraction).mix(@control.mix(@end, fraction), fraction)
+}
+
+// The direction of the arc at a place, with a length of 1.
+pub fn Arc.tangent(self, fraction: F64) -> Point {
+  (@control - @start).mix(@end - @control, fraction).normalize_or_zero()
+}
+
+// The angle in radians through which it turns, which is positive if it bends right.
+pub fn Arc.turn(self) -> F64 { angle_between(@control - @start, @end - @control) }
+
+pub fn Arc.reversed(self) -> Arc { Arc { start: @end, control: @control, end: @start } }
+
+// The ends of `steps` steps along the arc.
+pub fn Arc.points(self, steps: Size) -> List<Point> {
+  List.filled_by(steps + 1, i => @at(F64(i) / F64(steps)))
+}
+
+pub fn Arc.length(self) -> F64 { plane.length_of(@points(16)) }
+
+// How far a place is from the arc, to within a small part of its bow.
+pub fn Arc.distance_to(self, place: Point) -> F64 { plane.distance_to_line(place, @points(16)) }

@@ -1,0 +1,23 @@
+// Strokes that several files' tests draw.
+import math { pi }
+import ./plane { Point, point }
+import ./stroke { Spot, Stroke }
+
+// Part of a circle, from one angle to another, in degrees clockwise from the right.
+pub fn round(center: Point, radius: F64, from: F64, to: F64) -> Stroke {
+  Stroke.through(List.filled_by(61, i => {
+    center + plane.rotated(point(radius, 0), (from + (to - from) * F64(i) / 60.0).to_radians())
+  }))
+}
+
+// A sine wave that runs to the right from x = -300, and changes its bend every 150 units.
+pub fn wave(humps: Size, height: F64) -> Stroke {
+  Stroke.through(List.filled_by(humps * 15 + 1, i => {
+    point(-300.0 + F64(i) * 10.0, height * (F64(i) * pi / 15.0).sin())
+  }))
+}
+
+// Generated spots make a jagged stroke, which may run anywhere in the vault.
+pub fn scribble(first: Spot, rest: [Spot]) -> Stroke {
+  Stroke.through([first.place()] + rest.map(spot => spot.place()))
+}

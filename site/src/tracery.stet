@@ -1,0 +1,80 @@
+// Turns a stroke into a chain of simple arcs.
+import ./arc { Arc }
+import ./plane { Point, angle_between }
+import ./smoothing
+import ./spans { Bend, Span }
+import ./stroke { Stroke }
+
+// A bend that turns through less than 4° in all is the hand wobbling, and counts as straight.
+const wobble = 0.07
+
+// A mirror grows quickly with its arc's turn and length, so longer bends are cut into several arcs.
+const most_turn = 1.1
+const most_length = 170.0
+
+// An arc is cut in two if the stroke strays further from it than this.
+const most_stray = 3.5
+
+pub fn arcs_of(drawn: Stroke) -> List<Arc> {
+  places = drawn.places()
+  lines = smoothing.smooth_lines(places)
+  if lines.is_empty() { return [Arc.dot(places[0])] }
+  lines.flat_map(line => arcs_along(line))
+}
+
+fn arcs_along(line: [Point]) -> List<Arc> {
+  turns = List.filled_by(line.size - 1, i => angle_between(heading(line, i), heading(line, i + 1)))
+  pieces = spans.split(bends_of(turns), span => {
+    if is_simple(line, turns, span) { none } else { middle(turns, span) }
+  })
+
+  pieces.map(span => arc_over(line, span))
+}
+
+fn heading(line: [Point], i: Int) -> Point { line[min(i + 1, line.size - 1)] - line[max(i - 1, 0)] }
+
+fn bends_of(turns: [F64]) -> List<Bend> {
+  var bends = turns.map(turn => if turn < 0.0 { Bend.left } else { Bend.right })
+  for run in spans.runs(bends) {
+    if turns[run.from..run.to].sum().abs() < wobble { bends[run.from..run.to].fill(:straight) }
+  }
+
+  // Where a straight stretch lies between two opposite bends, the second begins in the middle of
+  // it.
+  for run in spans.runs(bends) {
+    bent = bends[..run.from].find_last_where(bend => bend != :straight) else continue
+    bends[(bent + 1 + run.from) / 2] = run.bend
+  }
+
+  bends
+}
+
+fn arc_over(line: [Point], span: Span) -> Arc {
+  chord = line[span.to] - line[span.from]
+  side = if span.bend == :left { -1.0 } else { 1.0 }
+  lead = side * angle_between(heading(line, span.from), chord)
+  trail = side * angle_between(chord, heading(line, span.to))
+  Arc.between(line[span.from], line[span.to], lead, trail, side > 0.0)
+}
+
+fn is_simple(line: [Point], turns: [F64], span: Span) -> Bool {
+  part = line[span.from..=span.to]
+  if turns[span.from..span.to].sum().abs() > most_turn { return false }
+  if plane.length_of(part) > most_length { return false }
+  outline = arc_over(line, span).points(16)
+  part.all(place => plane.distance_to_line(place, outline) <= most_stray)
+}
+
+// The cut that shares a span's turn and length most evenly between its halves.
+fn middle(turns: [F64], span: Span) -> Int {
+  half = turns[span.from..span.to].sum(effort) / 2.0
+  var cut = span.from + 1, spent = effort(turns[span.from])
+  while cut < span.to - 1 and spent + effort(turns[cut]) / 2.0 < half {
+    spent += effort(turns[cut])
+    cut += 1
+  }
+
+  cut
+}
+
+fn effort(turn: F64) -> F64 { turn.abs() / most_turn + smoothing.spacing / most_length }

@@ -1,0 +1,60 @@
+import ./plane { distance, point }
+import ./shapes { round, scribble, wave }
+import ./stroke { Spot }
+
+// Where the chain of arcs changes its direction of bend.
+fn changes(arcs: [Arc]) -> List<Point> {
+  var found = List<Point>()
+  for i in 1..arcs.size {
+    if arcs[i - 1].turn().sign() != arcs[i].turn().sign() { found.push(arcs[i].start) }
+  }
+
+  found
+}
+
+test "a gentle curve is one arc, which bends as the stroke does" {
+  [clockwise] = arcs_of(round(point(0, 0), 150, 0, 50))[..] else panic("it was cut")
+  expect clockwise.turn().to_degrees().is_near(50.0, 6.0)
+  [counter] = arcs_of(round(point(0, 0), 150, 50, 0))[..] else panic("it was cut")
+  expect counter.turn().to_degrees().is_near(-50.0, 6.0)
+}
+
+test "a gentle S is two arcs" {
+  expect arcs_of(wave(2, 12)).map(arc => arc.turn() > 0.0) == [false, true]
+}
+
+test "a wave is cut at each change of bend, however tall it is" {
+  found = changes(arcs_of(wave(4, each(15.0, 40.0, 90.0))))
+  expect found.size == 3
+  for i, place in found {
+    expect distance(place, point(-150.0 + 150.0 * F64(i), 0)) < 8.0
+  }
+}
+
+test "a circle is cut into short arcs that all bend one way" {
+  arcs = arcs_of(round(point(20, 30), 120, 0, 360))
+  expect arcs.size == 8 and changes(arcs).is_empty()
+  expect arcs.all(arc => distance(arc.at(0.5), point(20, 30)).is_near(120.0, 1.5))
+}
+
+test "a ruled line gets a slight bow" {
+  [arc] = arcs_of(Stroke.through([point(0, 0), point(160, 0)]))[..] else panic("it was cut")
+  expect arc.at(0.5).y.abs().is_near(2.0, 0.01)
+}
+
+test "a tap is one tiny arc" {
+  expect arcs_of(Stroke(point(40, 50))) == [Arc.dot(point(40, 50))]
+}
+
+test "the arcs follow any stroke from end to end" (first: Spot, rest: List<Spot>) {
+  drawn = scribble(first, rest[..min(rest.size, 8)])
+  places = drawn.places()
+  arcs = arcs_of(drawn)
+  expect distance(arcs[0].start, places[0]) <= 4.0
+  expect distance(arcs[arcs.size - 1].end, places[places.size - 1]) <= 5.0
+  for i, arc in arcs {
+    expect 0.05 < arc.turn().abs() <= 2.0
+    if i > 0 { expect distance(arcs[i - 1].end, arc.start) <= 9.0 }
+    if places.size > 1 { expect plane.distance_to_line(arc.at(0.5), places) < 8.0 }
+  }
+}
