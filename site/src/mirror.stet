@@ -1,0 +1,42 @@
+// A mirror is a thin strip of flat facets, silvered on one side.
+import ./plane { Direction, Point }
+import ./sun
+import ./vault
+
+// `line` has the corners between the facets. A mirror knows nothing of the arc that it was made
+// for.
+pub type Mirror {
+  pub readonly line: List<Point>,
+  pub readonly fits: Bool,
+  pub readonly facets: List<Facet>,
+}
+  claim @fits == @line.all(corner => vault.holds(corner))
+
+// `normal` points out of the silvered side. `area` is how much light the facet catches when it
+// faces the sun squarely.
+pub data Facet { middle: Point, normal: Direction, area: F64 }
+
+// A mirror along `line` that catches this much light at noon. The strip is cut taller where it's
+// narrow, so that each facet catches an equal share.
+pub fn Mirror.new(take line: List<Point>, light: F64) -> Mirror {
+  claim identical(result.line, old line)
+
+  noon = sun.light_at(sun.noon).vector()
+  var facets = List<Facet>()
+  for i in 1..line.size {
+    across = (line[i] - line[i - 1]).perpendicular()
+    sunward = if across.dot(noon) < 0.0 { across } else { -across }
+    normal = Direction.of(sunward) else continue
+    share = light / F64(line.size - 1)
+    area = share / max(-normal.vector().dot(noon), 0.01)
+    facets.push(Facet { middle: line[i - 1].mix(line[i], 0.5), normal, area })
+  }
+
+  fits = line.all(corner => vault.holds(corner))
+  Mirror { line, fits, facets }
+}
+
+// How much light the facet catches, which is none if the sun is behind it.
+pub fn Facet.light_caught(self, sunlight: Direction) -> F64 {
+  @area * max(-@normal.vector().dot(sunlight.vector()), 0.0)
+}

@@ -1,0 +1,76 @@
+// Chooses one mirror for each arc.
+import ./arc { Arc }
+import ./caustic { Family }
+import ./crowding { Crowding }
+import ./mirror { Mirror }
+import ./plane { Point }
+
+pub data Piece { arc: Arc, mirror: Mirror }
+
+// Light can run along an arc in either direction, and each direction has a family of mirrors.
+data Choice { is_reversed: Bool, slack: F64, fits: Bool, cost: F64 }
+
+// Choices are compared by rough outlines, and only the best is built in full.
+const outline_steps = 24
+const choices_each_way = 12
+
+// Each chain is the arcs of one stroke. A stroke's mirrors depend only on it and the strokes before
+// it, so drawing another never moves them.
+pub fn plan(chains: [List<Arc>]) -> List<Piece> {
+  // Each arc gets exactly one mirror, even if that doesn't fit.
+  claim identical(result.map(piece => piece.arc), chains.flat_map(chain => chain))
+
+  var pieces = List<Piece>(), floor = Crowding()
+  for chain in chains {
+    for arc in chain {
+      for place in arc.points(6) { floor.claim_room(place, 110.0, 12.0) }
+    }
+
+    for arc in chain {
+      pieces.push(Piece { arc, mirror: place_mirror(arc, edit floor) })
+    }
+  }
+
+  pieces
+}
+
+fn place_mirror(arc: Arc, edit floor: Crowding) -> Mirror {
+  options = choices(arc, false, floor) + choices(arc, true, floor)
+  best = options.min_by(choice => (not choice.fits, choice.cost))
+    else panic("each direction offers a choice")
+  for place in line_of(arc, best, outline_steps) { floor.claim_room(place, 36.0, 5.0) }
+  Mirror(line_of(arc, best, facets_for(arc)), light_for(arc))
+}
+
+// If no mirror fits, the one choice is the nearest, and its cost is how far it reaches.
+fn choices(arc: Arc, is_reversed: Bool, floor: Crowding) -> List<Choice> {
+  family = Family(if is_reversed { arc.reversed() } else { arc }, outline_steps)
+  (least, most) = family.slacks()
+  if least > most {
+    reach = family.mirror(least).sum(place => place.length())
+    return [Choice { is_reversed, slack: least, fits: false, cost: reach }]
+  }
+
+  List.filled_by(choices_each_way, i => {
+    slack = least + (most - least) * F64(i) / F64(choices_each_way - 1)
+    Choice { is_reversed, slack, fits: true, cost: cost_of(family.mirror(slack), floor) }
+  })
+}
+
+// A good mirror is short, and keeps away from the drawing and the other mirrors.
+fn cost_of(outline: [Point], floor: Crowding) -> F64 {
+  outline.sum(place => floor.at(place)) / F64(outline.size) + plane.length_of(outline) / 250.0
+}
+
+// A mirror's line runs in the same order as its arc, whichever way the light does.
+fn line_of(arc: Arc, choice: Choice, steps: Size) -> List<Point> {
+  if not choice.is_reversed { return Family(arc, steps).mirror(choice.slack) }
+  Family(arc.reversed(), steps).mirror(choice.slack).reversed()
+}
+
+// Each facet sends one ray, and a wider fan needs more of them.
+fn facets_for(arc: Arc) -> Size { 120 + (arc.turn().abs() * 360.0).to_int_clamped(0, 720) }
+
+// A caustic's brightness goes as its light over the root of its length times its turn. So with this
+// much light, every arc glows about as brightly as the next.
+fn light_for(arc: Arc) -> F64 { max((arc.length() * arc.turn().abs()).sqrt(), 3.0) }

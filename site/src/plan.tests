@@ -1,0 +1,60 @@
+import ./plane { distance, point }
+import ./shapes { round, scribble, wave }
+import ./stroke { Spot, Stroke }
+import ./tracery { arcs_of }
+import ./vault
+
+fn pieces_of(drawn: Stroke) -> List<Piece> { plan([arcs_of(drawn)]) }
+
+test "a circle's mirrors all fit, and keep clear of it" {
+  pieces = pieces_of(round(point(0, 0), each(60.0, 150.0, 250.0), 0, 360))
+  for piece in pieces {
+    expect piece.mirror.fits
+    expect piece.mirror.line.all(corner => piece.arc.distance_to(corner) > 40.0)
+  }
+}
+
+test "no mirror fits for a stroke along the top of the wall" {
+  expect pieces_of(round(point(0, 0), 494, -130, -50)).all(piece => not piece.mirror.fits)
+}
+
+test "a later stroke leaves the earlier mirrors where they were" {
+  first = arcs_of(wave(3, 60))
+  alone = plan([first])
+  expect plan([first, arcs_of(round(point(0, 300), 100, 0, 300))])[..alone.size] == alone
+}
+
+test "two strokes in the same place get mirrors in different places" {
+  arcs = arcs_of(round(point(0, 0), 150, 60, 110))
+  [first, second] = plan([arcs, arcs])[..] else panic("there should be two pieces")
+  expect plane.distance_to_line(second.mirror.line[100], first.mirror.line) > 15.0
+}
+
+// This tries slacks one at a time, where the planner solves for them.
+fn has_roomy_mirror(arc: Arc) -> Bool {
+  family = Family(arc, 40)
+  places = arc.points(40)
+  for slack in -700..2500 by 3 {
+    line = family.mirror(F64(slack))
+    if line.any(corner => corner.length() > vault.radius - 6.0) { continue }
+    throws = List.filled_by(41, i => (places[i] - line[i]).dot(arc.tangent(F64(i) / 40.0)))
+    if throws.all(throw => throw > caustic.least_throw + 1.0) { return true }
+  }
+
+  false
+}
+
+test "a piece is marked only if no mirror for it would fit" (first: Spot, rest: List<Spot>) {
+  for piece in pieces_of(scribble(first, rest[..min(rest.size, 3)])) {
+    if piece.mirror.fits { continue }
+    expect not has_roomy_mirror(piece.arc) and not has_roomy_mirror(piece.arc.reversed())
+  }
+}
+
+test "every step of a mirror that fits is a facet" (first: Spot, rest: List<Spot>) {
+  for piece in pieces_of(scribble(first, rest[..min(rest.size, 3)])) {
+    if piece.mirror.fits {
+      expect piece.mirror.facets.size == piece.mirror.line.size - 1
+    }
+  }
+}
