@@ -14,7 +14,7 @@ pub type Mirror {
 
 // `normal` points out of the silvered side. `area` is how much light the facet catches when it
 // faces the sun squarely.
-pub data Facet { middle: Point, normal: Direction, area: F64 }
+pub data Facet { from: Point, to: Point, normal: Direction, area: F64 }
 
 // A mirror along `line` that catches this much light at noon. The strip is cut taller where it's
 // narrow, so that each facet catches an equal share.
@@ -29,12 +29,14 @@ pub fn Mirror.new(take line: List<Point>, light: F64) -> Mirror {
     normal = Direction.of(sunward) else continue
     share = light / F64(line.size - 1)
     area = share / max(-normal.vector().dot(noon), 0.01)
-    facets.push(Facet { middle: line[i - 1].mix(line[i], 0.5), normal, area })
+    facets.push(Facet { from: line[i - 1], to: line[i], normal, area })
   }
 
   fits = line.all(corner => vault.holds(corner))
   Mirror { line, fits, facets }
 }
+
+pub fn Facet.middle(self) -> Point { @from.mix(@to, 0.5) }
 
 // How much light the facet catches, which is none if the sun is behind it.
 pub fn Facet.light_caught(self, sunlight: Direction) -> F64 {

@@ -4,7 +4,7 @@ test "a mirror is silvered on the side that faces the noon sun, whichever way it
   way = each(1.0, -1.0)
   [facet] =
     Mirror([point(-10.0 * way, 50), point(10.0 * way, 50)], 1).facets[..] else panic("no facet")
-  expect facet.normal.vector() == point(0, -1) and facet.middle == point(0, 50)
+  expect facet.normal.vector() == point(0, -1) and facet.middle() == point(0, 50)
 }
 
 test "the facets share the noon light equally, and a facet catches none from behind" {

@@ -9,7 +9,7 @@ import ./stroke { Stroke }
 const wobble = 0.07
 
 // A mirror grows quickly with its arc's turn and length, so longer bends are cut into several arcs.
-const most_turn = 1.1
+const most_turn = 0.9
 const most_length = 170.0
 
 // An arc is cut in two if the stroke strays further from it than this.

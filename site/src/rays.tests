@@ -1,0 +1,86 @@
+import ./plan { Piece, plan }
+import ./plane { distance, point }
+import ./shapes { round, scribble, wave }
+import ./stroke { Spot }
+import ./sun
+import ./tracery { arcs_of }
+
+const noon_light = sun.light_at(sun.noon)
+
+// The far side of a mug, with a radius of 300, from one angle to another.
+fn mug(from: F64, to: F64) -> Mirror {
+  Mirror(
+    List.filled_by(401, i => {
+      plane.rotated(point(300, 0), (from + (to - from) * F64(i) / 400.0).to_radians())
+    }),
+    1,
+  )
+}
+
+fn distance_to(ray: Ray, place: Point) -> F64 {
+  plane.distance_to_line(place, [ray.bounce.at, ray.end()])
+}
+
+test "a mug's rays graze the curve that Huygens found, the nephroid" {
+  rays = trace(mug(50, 130), noon_light)
+  expect rays.size == 400
+  for ray in rays {
+    (x, y) = (ray.bounce.at.x / 300.0, ray.bounce.at.y / 300.0)
+    expect distance_to(ray, point(300.0 * x * x * x, 300.0 * y * (1.5 - y * y))) < 0.01
+    expect ray.end().length().is_near(vault.radius, 1e-6)
+  }
+}
+
+test "light that skims a mug's side strikes it again, and never passes through" {
+  strip = mug(5, 175)
+  path = path_from(strip, strip.facets[50], noon_light)
+  expect path.size == 3
+  for i in 1..path.size {
+    expect path[i].bounce.at == path[i - 1].end()
+      and path[i].bounce.at.length().is_near(300.0, 0.01)
+    expect distance(path[i].bounce.incoming, path[i - 1].bounce.outgoing) < 1e-12
+  }
+}
+
+test "a mirror shades itself from a low sun" {
+  strip = mug(30, 150)
+  expect path_from(strip, strip.facets[20], sun.light_at(sun.dawn)).is_empty()
+  expect not path_from(strip, strip.facets[20], sun.light_at(9 * 60)).is_empty()
+}
+
+test "fewer rays carry the same light" {
+  expect trace(mug(50, 130), noon_light, stride: each(1, 2, 3, 7))
+    .sum(ray => ray.light)
+    .is_near(1.0, 0.01)
+}
+
+fn expect_lit_all_along(piece: Piece) {
+  rays = trace(piece.mirror, noon_light)
+  for place in piece.arc.points(10) { expect rays.any(ray => distance_to(ray, place) < 0.25) }
+}
+
+test "at noon, rays graze every part of each arc" (first: Spot, rest: List<Spot>) {
+  for piece in plan([arcs_of(scribble(first, rest[..min(rest.size, 2)]))]) {
+    if piece.mirror.fits { expect_lit_all_along(piece) }
+  }
+}
+
+test "that holds for curves in every direction too" {
+  for piece in plan([
+    arcs_of(round(point(0, 0), each(25.0, 90.0, 260.0), 7, 367)),
+    arcs_of(wave(4, 80)),
+  ]) {
+    expect piece.mirror.fits
+    expect_lit_all_along(piece)
+  }
+}
+
+test "at any hour, every ray leaves a mirror at the angle that it arrived" (time: sun.Time) {
+  for piece in plan([arcs_of(round(point(30, 0), 120, 0, 200))]) {
+    for ray in trace(piece.mirror, sun.light_at(time), stride: 40) {
+      expect plane.distance_to_line(ray.bounce.at, piece.mirror.line) < 1e-6
+      expect ray.bounce.angle_in().is_near(ray.bounce.angle_out(), 1e-6)
+      expect ray.bounce.angle_in() < 90.0 and ray.end().length() < vault.radius + 1e-6
+    }
+  }
+}
