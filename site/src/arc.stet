@@ -29,7 +29,7 @@ pub fn Arc.between(start: Point, end: Point, lead: F64, trail: F64, bends_right:
 
 // An arc so small that its light looks like a single spark.
 pub fn Arc.dot(at: Point) -> Arc {
-  Arc { start: at + point(0, -4), control: at + point(2, 0), end: at + point(0, 4) }
+  Arc { start: at + point(0, -4), control: at + point(3, 0), end: at + point(0, 4) }
 }
 
 pub fn Arc.at(self, fraction: F64) -> Point {

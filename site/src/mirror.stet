@@ -9,6 +9,7 @@ pub type Mirror {
   pub readonly line: List<Point>,
   pub readonly fits: Bool,
   pub readonly facets: List<Facet>,
+  pub readonly noon_light: F64,
 }
   claim @fits == @line.all(corner => vault.holds(corner))
 
@@ -33,7 +34,7 @@ pub fn Mirror.new(take line: List<Point>, light: F64) -> Mirror {
   }
 
   fits = line.all(corner => vault.holds(corner))
-  Mirror { line, fits, facets }
+  Mirror { line, fits, facets, noon_light: light }
 }
 
 pub fn Facet.middle(self) -> Point { @from.mix(@to, 0.5) }

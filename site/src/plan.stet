@@ -72,5 +72,5 @@ fn line_of(arc: Arc, choice: Choice, steps: Size) -> List<Point> {
 fn facets_for(arc: Arc) -> Size { 120 + (arc.turn().abs() * 360.0).to_int_clamped(0, 720) }
 
 // A caustic's brightness goes as its light over the root of its length times its turn. So with this
-// much light, every arc glows about as brightly as the next.
-fn light_for(arc: Arc) -> F64 { max((arc.length() * arc.turn().abs()).sqrt(), 3.0) }
+// much light, every arc glows about as brightly as the next. A dot gets more, so that it's noticed.
+fn light_for(arc: Arc) -> F64 { (max(arc.length(), 24.0) * arc.turn().abs()).sqrt() }

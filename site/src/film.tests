@@ -1,0 +1,58 @@
+import ./plan { plan }
+import ./plane { Direction, point, rotated }
+import ./reflection { Bounce }
+import ./shapes { round }
+import ./sun
+import ./tracery { arcs_of }
+
+// A ray with one unit of light, sent straight back from a mirror that faces along `way`.
+fn ray_from(at: Point, way: Point, length: F64) -> Ray {
+  (some(back), some(normal)) = (Direction.of(-way), Direction.of(way)) else panic("no direction")
+  Ray { bounce: Bounce(at, back, normal), length, light: 1 }
+}
+
+test "a ray leaves the same light for its length in any direction, on any size of film" {
+  size = each(100, 250)
+  var film = Film(size)
+  film.expose(ray_from(point(20, -30), rotated(point(1, 0), F64(each(0..12)) * 0.55), 400))
+  cell_area = (1000.0 / F64(size)).powi(2)
+  expect (film.cells.sum(light => F64(light)) * cell_area).is_near(400.0, 12.0)
+}
+
+test "a ray lights its own path evenly, and nothing else" {
+  var film = Film(100)
+  film.expose(ray_from(point(-200, 105), point(1, 0), 300))
+  expect film.light_at(point(each(-195.0, -5.0, 95.0), 105)).is_near(0.1, 1e-6)
+  expect film.cells.count(light => light > 0.0) == 30
+}
+
+fn ring_lit_at(time: sun.Time) -> Film {
+  var film = Film(500)
+  for piece in plan([arcs_of(round(point(0, 0), 150, 0, 360))]) {
+    for ray in rays.trace(piece.mirror, sun.light_at(time)) { film.expose(ray) }
+  }
+
+  film
+}
+
+// How many of 36 spokes are brightest where they cross the ring, and white-hot there.
+fn spokes_in_focus(film: Film) -> Size {
+  List.filled_by(36, i => rotated(point(1, 0), F64(i) * 0.1745)).count(spoke => {
+    brightest = List.filled_by(480, r => F64(r)).max_by(r => film.light_at(spoke * r)) else 0.0
+    brightest.is_near(150.0, 4.0) and film.light_at(spoke * brightest) > 0.8
+  })
+}
+
+test "a drawn ring is the brightest thing on the floor at noon, and has melted an hour later" {
+  at_noon = ring_lit_at(sun.noon)
+  expect spokes_in_focus(at_noon) == 36
+  expect at_noon.light_at(point(0, 0)) == 0.0
+  expect spokes_in_focus(ring_lit_at(sun.noon + 60)) <= 3
+}
+
+test "no light develops as black, and more light is never darker" {
+  var pixels = List.filled(4, u8(9))
+  Film(1).develop(gain_for(0), edit pixels)
+  expect pixels == [0, 0, 0, 255]
+  for i in 3..palette.size { expect palette[i] >= palette[i - 3] }
+}
