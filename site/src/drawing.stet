@@ -1,0 +1,47 @@
+// All that has been drawn on the floor.
+import ./arc { Arc }
+import ./plane
+import ./stroke { Stroke }
+import ./tracery
+
+// With more mirrors than this, the floor is all glare and the page is slow.
+pub const most_arcs = 200
+
+// `chains` has the arcs of each stroke.
+pub type Drawing { pub readonly strokes: List<Stroke>, pub readonly chains: List<List<Arc>> }
+  claim @chains.size == @strokes.size
+  claim @chains.sum(chain => chain.size) <= most_arcs
+
+pub fn Drawing.new() -> Drawing { Drawing { strokes: [], chains: [] } }
+
+// Returns none if the strokes need too many mirrors.
+pub fn Drawing.of(strokes: [Stroke]) -> Drawing? {
+  var whole = Drawing()
+  for each_stroke in strokes {
+    if not whole.add(each_stroke) { return none }
+  }
+
+  whole
+}
+
+pub fn Drawing.is_empty(self) -> Bool { @strokes.is_empty() }
+
+pub fn Drawing.arc_count(self) -> Int { @chains.sum(chain => chain.size) }
+
+// Returns false if the stroke would need too many mirrors.
+pub fn Drawing.add(edit self, drawn: Stroke) -> Bool {
+  claim if result { @strokes == old @strokes + [drawn] } else { identical(self, old self) }
+
+  arcs = tracery.arcs_of(drawn)
+  if @arc_count() + arcs.size > most_arcs { return false }
+  @strokes.push(drawn)
+  @chains.push(arcs)
+  true
+}
+
+test "the vault takes 200 arcs and no more" {
+  dot = Stroke(plane.point(0, 0))
+  var full = Drawing.of(List.filled(200, dot)) else panic("200 dots should fit")
+  expect not full.add(dot) and full.arc_count() == 200
+  expect Drawing.of(List.filled(201, dot)) is none
+}

@@ -1,0 +1,29 @@
+// Paints what lies over the light: the mirrors, and the marks on arcs that have no room for theirs.
+import ./paint { Pen }
+import ./plan { Piece }
+import ./plane { Point, point }
+
+const silver = "rgb(170 200 226 / 0.6)"
+const warning = "#ff6b6b"
+
+pub fn paint_mirror(pen: Pen, piece: Piece) {
+  if not piece.mirror.fits { return }
+  outline = thinned(piece.mirror.line)
+  paint.line(pen, outline, "rgb(0 0 0 / 0.3)", 4.5)
+  paint.line(pen, outline, silver, 1.7)
+}
+
+// The faint line is the mirror that the arc would have needed.
+pub fn paint_misfit(pen: Pen, piece: Piece) {
+  paint.line(pen, thinned(piece.mirror.line), "rgb(255 107 107 / 0.4)", 1.5, dashes: [2.0, 6.0])
+  paint.line(pen, piece.arc.points(16), warning, 2.5, dashes: [7.0, 7.0])
+
+  middle = piece.arc.at(0.5)
+  paint.disc(pen, middle, 11, warning)
+  for slant in [point(4, 4), point(4, -4)] {
+    paint.line(pen, [middle - slant, middle + slant], "#200", 2.5)
+  }
+}
+
+// A mirror has far more corners than the screen can show.
+fn thinned(line: [Point]) -> List<Point> { List.filled_by(25, i => line[i * (line.size - 1) / 24]) }

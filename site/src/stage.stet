@@ -1,0 +1,57 @@
+// The vault, as three canvases: the stones, the light on them, and the marks over that.
+import browser
+import ./glow
+import ./marks
+import ./masonry
+import ./paint
+import ./studio
+import ./sun
+
+pub view Stage() {
+  var stones_canvas: HTMLCanvasElement? = none
+  var light_canvas: HTMLCanvasElement? = none
+  var marks_canvas: HTMLCanvasElement? = none
+
+  // The stage's width in the screen's own pixels.
+  var pixels = 800
+
+  fn measure(stage: HTMLElement) {
+    ResizeObserver(_ => {
+      @pixels = (F64(stage.client_width) * window.device_pixel_ratio).to_int_clamped(200, 2400)
+    }).observe(stage)
+  }
+
+  task paint_stones {
+    restart on @stones_canvas, @pixels
+
+    canvas = @stones_canvas else return
+    if paint.begin(canvas, @pixels) is some(pen) { masonry.paint_vault(pen) }
+  }
+
+  task paint_light {
+    restart on @light_canvas, studio.current
+
+    canvas = @light_canvas else return
+    glow.paint_sharp(canvas, studio.pieces, sun.noon)
+  }
+
+  task paint_marks {
+    restart on @marks_canvas, @pixels, studio.current
+
+    canvas = @marks_canvas else return
+    pen = paint.begin(canvas, @pixels) else return
+    for piece in studio.pieces {
+      if piece.mirror.fits {
+        marks.paint_mirror(pen, piece)
+      } else {
+        marks.paint_misfit(pen, piece)
+      }
+    }
+  }
+
+  <div class="stage" role="img" aria-label="The vault" on.mount={measure(element)}>
+    <canvas id="stones" on.mount={@stones_canvas = element}></canvas>
+    <canvas id="light" on.mount={@light_canvas = element}></canvas>
+    <canvas id="marks" on.mount={@marks_canvas = element}></canvas>
+  </div>
+}
