@@ -28,7 +28,7 @@ main > header p { margin: 0; color: var(--muted-foreground) }
 
 .scene { grid-area: scene; position: sticky; top: 0; display: grid; align-content: center; height: 100dvh }
 
-.stage { position: relative; aspect-ratio: 1; isolation: isolate; touch-action: none; user-select: none }
+.stage { position: relative; aspect-ratio: 1; isolation: isolate; touch-action: none; user-select: none; cursor: crosshair }
 .stage canvas { position: absolute; inset: 0; width: 100%; height: 100% }
 
 /* The floor is 1,000 of the stage's 1,170 units. */
@@ -40,9 +40,46 @@ main > header p { margin: 0; color: var(--muted-foreground) }
   mix-blend-mode: screen;
 }
 
+.hint {
+  position: absolute;
+  inset: auto auto 11% 50%;
+  translate: -50% 0;
+  margin: 0;
+  padding: 0.4rem 1rem;
+  border: 1px solid rgb(246 197 114 / 0.35);
+  border-radius: 2rem;
+  background: rgb(13 11 10 / 0.85);
+  color: var(--gold);
+  text-align: center;
+  white-space: nowrap;
+  pointer-events: none;
+}
+
+.hint.middle {
+  bottom: 50%;
+  translate: -50% 50%;
+  border: 0;
+  background: none;
+  font: italic 1.7rem var(--font-heading);
+}
+
+.hint small { display: block; font-size: 1.05rem; color: var(--muted-foreground) }
+
+.panel { grid-area: panel; padding: 1rem 1.5rem }
+.panel > section { display: grid; gap: 0.6rem; padding: 0.9rem 0; border-top: 1px solid var(--border) }
+.panel p { margin: 0 }
+
+.tally { display: grid; grid-template-columns: 1fr 1fr 1.3fr; margin: 0 }
+.tally div { display: flex; align-items: baseline; gap: 0.4rem }
+.tally dt { order: 1; color: var(--muted-foreground); font-weight: 400; text-transform: lowercase }
+.tally dd { margin: 0; font: 1.5rem var(--font-heading); font-variant-numeric: lining-nums }
+.misfits { color: #ff8f8f }
+.misfits:empty { position: absolute }
+
 @media (max-width: 820px) {
   main { grid-template: "header" auto "scene" auto "panel" 1fr / minmax(0, 44rem) }
   main > header { padding: 1.25rem 1rem 0.5rem }
   h1 { font-size: 1.75rem }
   .scene { position: relative; height: auto }
+  .panel { padding: 0 1rem 1rem }
 }

@@ -1,7 +1,10 @@
+import widgets/toasts
+import ./hand
+import ./panel { Panel }
 import ./stage { Stage }
 
 view Page() {
-  <main class="dark">
+  <main class="dark" on.keydown.escape={hand.give_up()}>
     <header>
       <h1>"Drawing with " <em>"gathered sunlight"</em></h1>
       <p>
@@ -9,5 +12,7 @@ view Page() {
       </p>
     </header>
     <div class="scene"><Stage/></div>
+    <Panel/>
+    <toasts.ToastList/>
   </main>
 }

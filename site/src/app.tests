@@ -1,13 +1,98 @@
-import test_tabs { css, open_tab, wait }
+import test_tabs { css }
+import ./plane { Point, point }
+import ./visitor {
+  arrive, drag, draw, glow_at, mark_at, on_stage, settle, smile, smile_middle, stage, tally,
+}
 
 with test_tabs
 
-test "the page opens on a lit drawing" {
-  tab = open_tab("/")
-  wait(3s)
-  floor = tab.bounding_box(css("#light")).width
+const swan_belly = point(10, 198)
 
-  // The bottom of the swan's body is at (10, 198).
-  expect tab.color_at(css("#light"), floor * 0.51, floor * 0.699).r > 200
-  expect tab.color_at(css("#light"), floor * 0.5, floor * 0.1).r < 60
+test "the page opens on a lit swan, which makes way for the first stroke" {
+  tab = arrive()
+  expect glow_at(tab, swan_belly) > 220 and glow_at(tab, smile_middle) < 120
+  expect tab.is_visible("Draw on the floor to begin your own")
+
+  draw(tab, smile)
+  expect glow_at(tab, swan_belly) < 40 and glow_at(tab, smile_middle) > 220
+  expect glow_at(tab, smile_middle - point(0, 30)) == 0
+  expect tally(tab) == ["1", "1"] and not tab.is_visible("Draw on the floor to begin your own")
+}
+
+test "a stroke is only chalk until it's finished" {
+  tab = arrive()
+  drag(tab, smile)
+  settle()
+  expect mark_at(tab, smile_middle).a > 100 and glow_at(tab, smile_middle) == 0
+  tab.pointer_up()
+  settle()
+  expect mark_at(tab, smile_middle).a < 40 and glow_at(tab, smile_middle) > 220
+}
+
+test "an S gets a mirror for each bend, and a tap gets one more" {
+  tab = arrive()
+  draw(tab, List.filled_by(21, i => point(F64(i) * 13.0, 12.0 * (F64(i) * 0.314).sin())))
+  expect tally(tab) == ["2", "2"]
+  draw(tab, [point(-100, -100)])
+  expect tally(tab) == ["3", "3"] and glow_at(tab, point(-100, -100)) > 220
+}
+
+// A dot turns through 73.7°, so its mirror has 120 + 463 facets.
+test "the rays are counted" {
+  tab = arrive()
+  draw(tab, [point(0, 0)])
+  draw(tab, [point(90, 0)])
+  expect tab.texts(css(".tally dd")) == ["2", "2", "1,166"]
+}
+
+test "an arc whose mirror can't fit is marked, and stays dark" {
+  tab = arrive()
+  draw(tab, [point(-50, -488), point(0, -492), point(50, -488)])
+  expect tab.texts(css(".tally dd")) == ["1", "0", "0"]
+  expect tab.has_text(css(".misfits"), "1 arc stays dark")
+  mark = mark_at(tab, point(0, -484))
+  expect mark.r > 240 and mark.g < 130 and glow_at(tab, point(0, -490)) == 0
+
+  draw(tab, smile)
+  expect tally(tab) == ["2", "1"] and tab.has_text(css(".misfits"), "1 arc stays dark")
+}
+
+test "a stroke that leaves the vault slides along the wall" {
+  tab = arrive()
+  drag(tab, [point(0, 300), point(0, 560), point(60, 560)])
+  expect mark_at(tab, point(0, 540)).a == 0 and mark_at(tab, point(53, 491)).a > 100
+}
+
+test "Escape drops the stroke that's being drawn" {
+  tab = arrive()
+  drag(tab, smile)
+  tab.press("escape")
+  tab.pointer_up()
+  expect tally(tab) == ["0", "0"] and tab.has_text(css(".hint"), "Draw a curve here")
+}
+
+test "a right click, or a press below the vault, draws nothing" {
+  tab = arrive()
+  tab.right_click(css(stage))
+  draw(tab, [point(-500, 500), point(0, 0)])
+  expect tab.is_visible("Draw on the floor to begin your own")
+}
+
+test "a second finger doesn't spoil a stroke, and an interrupted one is dropped" {
+  tab = arrive()
+  (from, to, other) =
+    (on_stage(tab, point(0, 0)), on_stage(tab, point(100, 0)), on_stage(tab, point(0, 300)))
+  tab.finger_down(css(stage), from.x, from.y)
+  tab.finger_down(css(stage), other.x, other.y, finger: 2)
+  tab.finger_move(css(stage), other.x + 50.0, other.y, finger: 2)
+  tab.finger_up(finger: 2)
+  expect tally(tab) == ["0", "0"]
+  tab.finger_move(css(stage), to.x, to.y)
+  tab.finger_up()
+  expect tally(tab) == ["1", "1"]
+
+  tab.finger_down(css(stage), other.x, other.y)
+  tab.finger_move(css(stage), to.x, to.y)
+  tab.cancel_touch()
+  expect tally(tab) == ["1", "1"] and mark_at(tab, point(100, 0)).a < 100
 }

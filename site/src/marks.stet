@@ -1,13 +1,14 @@
-// Paints what lies over the light: the mirrors, and the marks on arcs that have no room for theirs.
+// Paints what lies over the light: mirrors, chalk, and marks on arcs that have no room for a
+// mirror.
 import ./paint { Pen }
 import ./plan { Piece }
 import ./plane { Point, point }
 
 const silver = "rgb(170 200 226 / 0.6)"
+const chalk = "rgb(222 228 236 / 0.85)"
 const warning = "#ff6b6b"
 
 pub fn paint_mirror(pen: Pen, piece: Piece) {
-  if not piece.mirror.fits { return }
   outline = thinned(piece.mirror.line)
   paint.line(pen, outline, "rgb(0 0 0 / 0.3)", 4.5)
   paint.line(pen, outline, silver, 1.7)
@@ -23,6 +24,11 @@ pub fn paint_misfit(pen: Pen, piece: Piece) {
   for slant in [point(4, 4), point(4, -4)] {
     paint.line(pen, [middle - slant, middle + slant], "#200", 2.5)
   }
+}
+
+pub fn paint_chalk(pen: Pen, places: [Point]) {
+  paint.line(pen, places, chalk, 2.5)
+  if places.last() is some(tip) { paint.disc(pen, tip, 3.5, chalk) }
 }
 
 // A mirror has far more corners than the screen can show.

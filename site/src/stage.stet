@@ -1,6 +1,7 @@
 // The vault, as three canvases: the stones, the light on them, and the marks over that.
 import browser
 import ./glow
+import ./hand
 import ./marks
 import ./masonry
 import ./paint
@@ -36,7 +37,7 @@ pub view Stage() {
   }
 
   task paint_marks {
-    restart on @marks_canvas, @pixels, studio.current
+    restart on @marks_canvas, @pixels, studio.current, hand.chalk
 
     canvas = @marks_canvas else return
     pen = paint.begin(canvas, @pixels) else return
@@ -47,11 +48,27 @@ pub view Stage() {
         marks.paint_misfit(pen, piece)
       }
     }
+
+    marks.paint_chalk(pen, hand.chalk)
   }
 
-  <div class="stage" role="img" aria-label="The vault" on.mount={measure(element)}>
+  <div
+    class="stage"
+    role="img"
+    aria-label="The vault’s floor, with {studio.current.strokes.size.with_noun("stroke", "strokes")} on it"
+    on.mount={measure(element)}
+    on.pointerdown={hand.press(event)}
+    on.pointermove={hand.move(event)}
+    on.pointerup={hand.lift(event)}
+    on.pointercancel={hand.lose(event)}
+  >
     <canvas id="stones" on.mount={@stones_canvas = element}></canvas>
     <canvas id="light" on.mount={@light_canvas = element}></canvas>
     <canvas id="marks" on.mount={@marks_canvas = element}></canvas>
+    if hand.chalk.is_empty() and studio.current.is_empty() {
+      <p class="hint middle">"Draw a curve here" <small>"or tap for a spark"</small></p>
+    } else if studio.is_opening {
+      <p class="hint">"Draw on the floor to begin your own"</p>
+    }
   </div>
 }

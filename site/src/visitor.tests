@@ -1,0 +1,62 @@
+// What a visitor does and sees, for the page tests. Places are in the vault's units.
+import test_tabs { BrowserTab, TestColor, css, open_tab, wait }
+import ./plane { Point, point }
+
+pub const stage = ".stage"
+
+// A slow frame rate keeps the tests quick.
+pub fn arrive(address: Str = "/") -> BrowserTab {
+  tab = open_tab(address)
+  tab.set_frame_rate(5)
+  settle()
+  tab
+}
+
+// Waits until the mirrors are built and the picture is sharp.
+pub fn settle() { wait(4s) }
+
+// The pixels from the stage's top left corner to a place.
+pub fn on_stage(tab: BrowserTab, place: Point) -> Point {
+  (place / 1170.0 + 0.5) * tab.bounding_box(css(stage)).width
+}
+
+pub fn point_at(tab: BrowserTab, place: Point) {
+  pixel = on_stage(tab, place)
+  tab.point_at(css(stage), pixel.x, pixel.y)
+}
+
+// Leaves the button down.
+pub fn drag(tab: BrowserTab, places: [Point]) {
+  point_at(tab, places[0])
+  tab.pointer_down()
+  for place in places[1..] { point_at(tab, place) }
+}
+
+pub fn draw(tab: BrowserTab, places: [Point]) {
+  drag(tab, places)
+  tab.pointer_up()
+  settle()
+}
+
+// The bottom of a circle of radius 200 round (60, -100), which turns 45° and so is one arc.
+pub const smile: List<Point> = List.filled_by(9, i => {
+  point(60, -100) + plane.rotated(point(0, 200), (22.5 - F64(i) * 5.625).to_radians())
+})
+
+pub const smile_middle = point(60, 100)
+
+// How red the light is at a place, from 0 to 255. A caustic is only a pixel wide, so this takes the
+// brightest of a few, from just above the place to just below it.
+pub fn glow_at(tab: BrowserTab, place: Point) -> Int {
+  pixel = (place / 1000.0 + 0.5) * tab.bounding_box(css("#light")).width
+  List.filled_by(9, i => tab.color_at(css("#light"), pixel.x, pixel.y + F64(i - 4) * 0.6).r).max()
+    else 0
+}
+
+pub fn mark_at(tab: BrowserTab, place: Point) -> TestColor {
+  pixel = on_stage(tab, place)
+  tab.color_at(css("#marks"), pixel.x, pixel.y)
+}
+
+// The numbers of arcs and of mirrors.
+pub fn tally(tab: BrowserTab) -> List<Text> { tab.texts(css(".tally dd"))[..2].map(text => text) }
