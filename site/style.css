@@ -69,6 +69,11 @@ main > header p { margin: 0; color: var(--muted-foreground) }
 .panel > section { display: grid; gap: 0.6rem; padding: 0.9rem 0; border-top: 1px solid var(--border) }
 .panel p { margin: 0 }
 
+.buttons { display: flex; gap: 0.5rem }
+.buttons button { flex: 1 }
+.examples { display: flex; flex-wrap: wrap; align-items: center; justify-content: space-between }
+.examples button { padding-inline: 0.5rem; color: var(--gold) }
+
 .tally { display: grid; grid-template-columns: 1fr 1fr 1.3fr; margin: 0 }
 .tally div { display: flex; align-items: baseline; gap: 0.4rem }
 .tally dt { order: 1; color: var(--muted-foreground); font-weight: 400; text-transform: lowercase }

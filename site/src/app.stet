@@ -1,10 +1,36 @@
+import widgets/shortcuts { Command }
 import widgets/toasts
 import ./hand
 import ./panel { Panel }
 import ./stage { Stage }
+import ./studio
+
+type Shortcut = undo | redo | drop_stroke
+
+const commands: List<Command<Shortcut>> = [
+  Command { id: :undo, label: "Undo", keys: "mod+z" },
+  Command { id: :redo, label: "Redo", keys: "mod+shift+z" },
+  Command { id: :redo, label: "Redo", keys: "mod+y" },
+  Command { id: :drop_stroke, label: "Drop this stroke", keys: "escape" },
+]
+
+// Each of these drops a stroke that's half drawn. That's all that Undo should do to one.
+fn run(shortcut: Shortcut) {
+  if not hand.chalk.is_empty() { return hand.give_up() }
+  match shortcut {
+    :undo => studio.go_back()
+    :redo => studio.go_forward()
+    :drop_stroke => {}
+  }
+}
 
 view Page() {
-  <main class="dark" on.keydown.escape={hand.give_up()}>
+  var keys = shortcuts.Listener()
+
+  <main
+    class="dark"
+    on.keydown={if @keys.press(event, commands) is some(shortcut) { run(shortcut) }}
+  >
     <header>
       <h1>"Drawing with " <em>"gathered sunlight"</em></h1>
       <p>

@@ -96,3 +96,67 @@ test "a second finger doesn't spoil a stroke, and an interrupted one is dropped"
   tab.cancel_touch()
   expect tally(tab) == ["1", "1"] and mark_at(tab, point(100, 0)).a < 100
 }
+
+test "Undo and Redo step through the strokes, and back to the swan" {
+  tab = arrive()
+  swan = tally(tab)
+  expect tab.is_disabled("Undo") and tab.is_disabled("Redo")
+  draw(tab, smile)
+  draw(tab, [point(0, -200)])
+  tab.click("Undo")
+  settle()
+  expect tally(tab) == ["1", "1"] and glow_at(tab, point(0, -200)) < 60
+  tab.press("ctrl+z")
+  expect tally(tab) == ["0", "0"]
+  tab.press("ctrl+z")
+  expect tally(tab) == swan and tab.is_disabled("Undo")
+
+  tab.press("ctrl+shift+z")
+  tab.click("Redo")
+  settle()
+  expect tally(tab) == ["1", "1"] and glow_at(tab, smile_middle) > 220
+  draw(tab, [point(0, 300)])
+  expect tab.is_disabled("Redo")
+}
+
+test "Undo in the middle of a stroke drops only that stroke" {
+  tab = arrive()
+  draw(tab, [point(0, -200)])
+  drag(tab, smile)
+  tab.press("ctrl+z")
+  tab.pointer_up()
+  expect tally(tab) == ["1", "1"]
+}
+
+test "Clear leaves no light at all, and can be undone" {
+  tab = arrive()
+  tab.click("Clear")
+  settle()
+  expect glow_at(tab, swan_belly) == 0 and tab.is_disabled("Clear")
+  tab.click("Undo")
+  settle()
+  expect glow_at(tab, swan_belly) > 220
+}
+
+test "an example can be drawn on, and choosing it twice is one step" {
+  tab = arrive()
+  tab.click("Fish")
+  tab.click("Fish")
+  draw(tab, [point(0, -300)])
+  expect tab.attribute(css(stage), "aria-label") == "The vault’s floor, with 4 strokes on it"
+  tab.click("Undo")
+  tab.click("Undo")
+  expect tab.is_disabled("Undo")
+}
+
+test "a stroke that needs too many mirrors is refused, and the page says why" {
+  tab = arrive()
+  draw(tab, smile)
+  drag(
+    tab,
+    List.filled_by(60, i => point(if i % 2 == 0 { -300 } else { 300 }, F64(i) * 8.0 - 240.0)),
+  )
+  tab.pointer_up()
+  expect tab.is_visible("That stroke would take the vault past its 200 mirrors.")
+  expect tally(tab) == ["1", "1"]
+}

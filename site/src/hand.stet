@@ -13,6 +13,8 @@ var pointer_id = 0
 // The stroke that's being drawn.
 pub live chalk: List<Point> = if @gesture is :drawing(drawn) { drawn.places() } else { [] }
 
+pub live is_out_of_chalk = @gesture is :drawing(drawn) and drawn.is_full()
+
 fn place_of(event: PointerEvent) -> Point {
   (point(event.x / event.width, event.y / event.height) - 0.5) * stage_width
 }

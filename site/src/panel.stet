@@ -1,10 +1,35 @@
 // The controls and figures beside the vault.
+import icons { Icon }
+import ./examples { Example }
 import ./studio
 
 pub view Panel() {
   <div class="panel">
+    <DrawingTools/>
     <Tally/>
   </div>
+}
+
+view DrawingTools() {
+  <section aria-label="The drawing">
+    <div class="buttons">
+      <button disabled={not studio.can_undo} on.click={studio.go_back()}>
+        <Icon name={icons.undo_2}/>"Undo"
+      </button>
+      <button disabled={not studio.can_redo} on.click={studio.go_forward()}>
+        <Icon name={icons.redo_2}/>"Redo"
+      </button>
+      <button disabled={studio.current.is_empty()} on.click={studio.clear()}>
+        <Icon name={icons.eraser}/>"Clear"
+      </button>
+    </div>
+    <div class="examples" role="group" aria-label="Examples">
+      <span class="muted">"Or try"</span>
+      for example in Example.all {
+        <button class="ghost small" on.click={studio.show(example)}>{example.label}</button>
+      }
+    </div>
+  </section>
 }
 
 view Tally() {

@@ -67,6 +67,8 @@ pub view Stage() {
     <canvas id="marks" on.mount={@marks_canvas = element}></canvas>
     if hand.chalk.is_empty() and studio.current.is_empty() {
       <p class="hint middle">"Draw a curve here" <small>"or tap for a spark"</small></p>
+    } else if hand.is_out_of_chalk {
+      <p class="hint">"That’s as long as one stroke can be"</p>
     } else if studio.is_opening {
       <p class="hint">"Draw on the floor to begin your own"</p>
     }
