@@ -28,7 +28,7 @@ main > header p { margin: 0; color: var(--muted-foreground) }
 
 .scene { grid-area: scene; position: sticky; top: 0; display: grid; align-content: center; height: 100dvh }
 
-.stage { position: relative; aspect-ratio: 1; isolation: isolate; touch-action: none; user-select: none; cursor: crosshair }
+.stage { position: relative; aspect-ratio: 1; isolation: isolate; touch-action: none; user-select: none }
 .stage canvas { position: absolute; inset: 0; width: 100%; height: 100% }
 
 /* The floor is 1,000 of the stage's 1,170 units. */
@@ -73,6 +73,11 @@ main > header p { margin: 0; color: var(--muted-foreground) }
 .buttons button { flex: 1 }
 .examples { display: flex; flex-wrap: wrap; align-items: center; justify-content: space-between }
 .examples button { padding-inline: 0.5rem; color: var(--gold) }
+
+.hour { display: flex; align-items: baseline; justify-content: space-between; gap: 0.5rem }
+.hour strong { font: 1.5rem var(--font-heading); font-variant-numeric: lining-nums; color: var(--gold) }
+.hour span { color: var(--muted-foreground) }
+.panel input[type="range"] { width: 100% }
 
 .tally { display: grid; grid-template-columns: 1fr 1fr 1.3fr; margin: 0 }
 .tally div { display: flex; align-items: baseline; gap: 0.4rem }

@@ -1,14 +1,23 @@
 // What the pointer is doing on the stage. Only the first finger down counts.
+import ./dial
 import ./paint { stage_width }
 import ./plane { Point, point }
+import ./sky
 import ./stroke { Stroke }
 import ./studio
 import ./vault
 
-type Gesture = idle | drawing(Stroke)
+type Gesture = idle | drawing(Stroke) | moving_sun
 
 var gesture = Gesture.idle
 var pointer_id = 0
+var is_over_track = false
+
+pub live cursor: Literal = match @gesture {
+  :moving_sun => "grabbing"
+  :idle if @is_over_track => "grab"
+  else => "crosshair"
+}
 
 // The stroke that's being drawn.
 pub live chalk: List<Point> = if @gesture is :drawing(drawn) { drawn.places() } else { [] }
@@ -25,13 +34,20 @@ pub fn press(event: PointerEvent) {
   place = place_of(event)
   if vault.holds(place) {
     studio.make_way()
+    sky.return_to_noon()
     @gesture = :drawing(Stroke(place))
+  } else if dial.is_on_track(place) {
+    sky.pull_toward(place)
+    @gesture = :moving_sun
   }
 }
 
 pub fn move(event: PointerEvent) {
+  place = place_of(event)
+  @is_over_track = dial.is_on_track(place)
   if event.id != @pointer_id { return }
-  if edit @gesture is :drawing(drawn) { drawn.extend_to(place_of(event)) }
+  if @gesture is :moving_sun { sky.pull_toward(place) }
+  if edit @gesture is :drawing(drawn) { drawn.extend_to(place) }
 }
 
 pub fn lift(event: PointerEvent) {

@@ -1,12 +1,40 @@
 // Paints what lies over the light: mirrors, chalk, and marks on arcs that have no room for a
 // mirror.
+import browser
+import ./mirror { Mirror }
 import ./paint { Pen }
 import ./plan { Piece }
 import ./plane { Point, point }
+import ./rays
+import ./sun
+import ./vault
 
 const silver = "rgb(170 200 226 / 0.6)"
 const chalk = "rgb(222 228 236 / 0.85)"
 const warning = "#ff6b6b"
+
+// A few of the traced rays, on the last of their way down from the roof to a mirror.
+pub fn paint_sunbeams(pen: Pen, strip: Mirror, time: sun.Time) {
+  sunlight = sun.light_at(time)
+  beams = (plane.length_of(thinned(strip.line)) / 11.0).to_int_clamped(2, 40)
+  arrivals = rays.trace(strip, sunlight, stride: max(strip.facets.size / beams, 1))
+
+  // Three faint lines of different lengths make a beam that fades.
+  pen.stroke_style = "rgb(255 232 190 / 0.06)"
+  pen.line_width = 1.2
+  for length in [20.0, 42.0, 70.0] {
+    pen.begin_path()
+    for ray in arrivals {
+      (at, incoming) = (ray.bounce.at, ray.bounce.incoming)
+      if incoming != sunlight.vector() { continue }
+      from = at - incoming * min(length, vault.distance_to_wall(at, -incoming))
+      pen.move_to(from.x, from.y)
+      pen.line_to(at.x, at.y)
+    }
+
+    pen.stroke()
+  }
+}
 
 pub fn paint_mirror(pen: Pen, piece: Piece) {
   outline = thinned(piece.mirror.line)

@@ -1,11 +1,15 @@
 // The controls and figures beside the vault.
 import icons { Icon }
 import ./examples { Example }
+import ./plan
+import ./sky
 import ./studio
+import ./sun
 
 pub view Panel() {
   <div class="panel">
     <DrawingTools/>
+    <SunTools/>
     <Tally/>
   </div>
 }
@@ -26,22 +30,69 @@ view DrawingTools() {
     <div class="examples" role="group" aria-label="Examples">
       <span class="muted">"Or try"</span>
       for example in Example.all {
-        <button class="ghost small" on.click={studio.show(example)}>{example.label}</button>
+        <button
+          class="ghost small"
+          on.click={
+            studio.show(example)
+            sky.return_to_noon()
+          }
+        >
+          {example.label}
+        </button>
       }
+    </div>
+  </section>
+}
+
+view SunTools() {
+  <section aria-label="The sun">
+    <p class="hour">
+      <strong>{sun.clock_text(sky.time)}</strong>
+      <span>
+        if sky.is_noon {
+          "In focus. Drag the sun to melt it."
+        } else {
+          "The mirrors were shaped for noon."
+        }
+      </span>
+    </p>
+    <input
+      type="range"
+      aria-label="Time of day"
+      aria-valuetext={sun.clock_text(sky.time)}
+      min={sun.dawn}
+      max={sun.dusk}
+      step="5"
+      value={sky.time}
+      on.input={sky.set(value)}
+    />
+    <div class="buttons">
+      <button on.click={if sky.is_day_passing { sky.stop() } else { sky.play_day() }}>
+        if sky.is_day_passing {
+          <Icon name={icons.pause}/>"Stop the sun"
+        } else {
+          <Icon name={icons.play}/>"Let a day pass"
+        }
+      </button>
+      <button
+        class.primary={not sky.is_noon}
+        disabled={sky.is_noon}
+        on.click={sky.return_to_noon()}
+      >
+        <Icon name={icons.sun}/>"Back to noon"
+      </button>
     </div>
   </section>
 }
 
 view Tally() {
   live mirrors = studio.pieces.size - studio.misfit_count
-  live rays =
-    studio.pieces.sum(piece => if piece.mirror.fits { piece.mirror.facets.size } else { 0 })
 
   <section aria-label="The count">
     <dl class="tally">
       <div><dt>"Arcs"</dt><dd>{studio.pieces.size}</dd></div>
       <div><dt>"Mirrors"</dt><dd>{@mirrors}</dd></div>
-      <div><dt>"Rays"</dt><dd>{@rays.with_commas()}</dd></div>
+      <div><dt>"Rays"</dt><dd>{plan.ray_count(studio.pieces).with_commas()}</dd></div>
     </dl>
     <p class="misfits" role="status">{misfit_notice(studio.misfit_count)}</p>
   </section>

@@ -34,6 +34,15 @@ pub fn plan(chains: [List<Arc>]) -> List<Piece> {
   pieces
 }
 
+// One ray is sent at each facet of each mirror that fits.
+pub fn ray_count(pieces: [Piece]) -> Int {
+  pieces.sum(piece => if piece.mirror.fits { piece.mirror.facets.size } else { 0 })
+}
+
+pub fn noon_light(pieces: [Piece]) -> F64 {
+  pieces.sum(piece => if piece.mirror.fits { piece.mirror.noon_light } else { 0.0 })
+}
+
 fn place_mirror(arc: Arc, edit floor: Crowding) -> Mirror {
   options = choices(arc, false, floor) + choices(arc, true, floor)
   best = options.min_by(choice => (not choice.fits, choice.cost))

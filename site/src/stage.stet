@@ -1,12 +1,13 @@
 // The vault, as three canvases: the stones, the light on them, and the marks over that.
 import browser
+import ./dial
 import ./glow
 import ./hand
 import ./marks
 import ./masonry
 import ./paint
+import ./sky
 import ./studio
-import ./sun
 
 pub view Stage() {
   var stones_canvas: HTMLCanvasElement? = none
@@ -26,23 +27,28 @@ pub view Stage() {
     restart on @stones_canvas, @pixels
 
     canvas = @stones_canvas else return
-    if paint.begin(canvas, @pixels) is some(pen) { masonry.paint_vault(pen) }
+    pen = paint.begin(canvas, @pixels) else return
+    masonry.paint_vault(pen)
+    dial.paint_track(pen)
   }
 
   task paint_light {
-    restart on @light_canvas, studio.current
+    restart on @light_canvas, studio.current, sky.time
 
     canvas = @light_canvas else return
-    glow.paint_sharp(canvas, studio.pieces, sun.noon)
+    glow.paint_draft(canvas, studio.pieces, sky.time)
+    await sleep(120ms)
+    await glow.paint_sharp(canvas, studio.pieces, sky.time)
   }
 
   task paint_marks {
-    restart on @marks_canvas, @pixels, studio.current, hand.chalk
+    restart on @marks_canvas, @pixels, studio.current, sky.time, hand.chalk
 
     canvas = @marks_canvas else return
     pen = paint.begin(canvas, @pixels) else return
     for piece in studio.pieces {
       if piece.mirror.fits {
+        marks.paint_sunbeams(pen, piece.mirror, sky.time)
         marks.paint_mirror(pen, piece)
       } else {
         marks.paint_misfit(pen, piece)
@@ -50,12 +56,14 @@ pub view Stage() {
     }
 
     marks.paint_chalk(pen, hand.chalk)
+    dial.paint_sun(pen, sky.time)
   }
 
   <div
     class="stage"
     role="img"
     aria-label="The vault’s floor, with {studio.current.strokes.size.with_noun("stroke", "strokes")} on it"
+    style.cursor={hand.cursor}
     on.mount={measure(element)}
     on.pointerdown={hand.press(event)}
     on.pointermove={hand.move(event)}

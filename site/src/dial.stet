@@ -1,0 +1,40 @@
+// Paints the sun, and its track round the top of the vault.
+import browser
+import math { pi, tau }
+import ./paint { Pen }
+import ./plane { Point }
+import ./sun { Time }
+
+const track_radius = 556.0
+const faint_gold = "rgb(246 197 114 / 0.3)"
+
+// This is generous, for the sake of fingers, but leaves out the inner half of the wall.
+pub fn is_on_track(place: Point) -> Bool { place.y < 50.0 and 514.0 < place.length() < 640.0 }
+
+pub fn paint_track(pen: Pen) {
+  pen.begin_path()
+  pen.arc(0, 0, track_radius, pi, tau)
+  pen.stroke_style = faint_gold
+  pen.line_width = 1.5
+  pen.stroke()
+
+  for hour in 6..=18 {
+    place = sun.bearing(hour * 60) * track_radius
+    if hour % 3 == 0 {
+      paint.disc(pen, place, 20, "#0d0b0a")
+      paint.label(pen, "{hour}", place, if hour == 12 { "#f6c572" } else { "#a0937f" }, 21)
+    } else {
+      paint.disc(pen, place, 3, "#7d6540")
+    }
+  }
+}
+
+pub fn paint_sun(pen: Pen, time: Time) {
+  center = sun.bearing(time) * track_radius
+  paint.disc(pen, center, 27, "#0d0b0a")
+  paint.disc(pen, center, 14.5, "#ffe2a0")
+  for i in 0..12 {
+    spoke = plane.rotated(sun.bearing(time), F64(i) * tau / 12.0)
+    paint.line(pen, [center + spoke * 20.0, center + spoke * 26.0], "#f6c572", 2.5)
+  }
+}

@@ -1,0 +1,91 @@
+import test_tabs { BrowserTab, css, wait }
+import ./plane { point }
+import ./visitor {
+  arrive, drag, draw, glow_at, mark_at, point_at, settle, smile, smile_middle, tally,
+}
+
+with test_tabs
+
+fn hour(tab: BrowserTab) -> Text { tab.texts(css(".hour strong")).join("") }
+
+fn glow_along(tab: BrowserTab) -> List<Int> {
+  [smile[1], smile[4], smile[7]].map(place => glow_at(tab, place))
+}
+
+test "dragging the sun melts the drawing, and dragging it back restores it exactly" {
+  tab = arrive()
+  draw(tab, smile)
+  at_noon = glow_along(tab)
+  expect at_noon.all(glow => glow > 220) and hour(tab) == "12:00"
+
+  draw(tab, [point(0, -556), point(278, -481.5)])
+  expect hour(tab) == "14:00" and glow_along(tab).all(glow => glow < 60)
+  expect mark_at(tab, point(278, -481.5)).r == 255 and mark_at(tab, point(0, -556)).a == 0
+  expect tally(tab) == ["1", "1"] and tab.is_visible("The mirrors were shaped for noon.")
+
+  // This stops three minutes short of noon.
+  draw(tab, [point(278, -481.5), point(7, -556)])
+  expect hour(tab) == "12:00" and glow_along(tab) == at_noon
+}
+
+test "a drag of the sun that strays over the floor draws nothing" {
+  tab = arrive()
+  swan = tally(tab)
+  draw(tab, [point(0, -556), point(-100, -100)])
+  expect hour(tab) == "9:00" and tally(tab) == swan
+  point_at(tab, point(556, 0))
+  expect hour(tab) == "9:00"
+}
+
+test "the slider moves the sun, and Back to noon returns it" {
+  tab = arrive()
+  expect tab.is_disabled("Back to noon")
+  tab.press_in("Time of day", "right")
+  expect hour(tab) == "12:05"
+  tab.type("Time of day", "450")
+  expect hour(tab) == "7:30"
+  tab.click("Back to noon")
+  settle()
+  expect hour(tab) == "12:00" and tab.value("Time of day") == "720"
+}
+
+test "a day passes through the afternoon and the morning, and ends at noon" {
+  tab = arrive()
+  draw(tab, smile)
+  tab.click("Let a day pass")
+  wait(5s)
+  expect hour(tab).starts_with("14:")
+  wait(4s)
+  expect hour(tab).starts_with("8:") or hour(tab).starts_with("9:")
+  wait(7s)
+  expect hour(tab) == "12:00" and tab.is_visible("Let a day pass")
+  expect glow_at(tab, smile_middle) > 220
+}
+
+test "the sun stays where it's stopped, or where it's put during a day" {
+  tab = arrive()
+  tab.click("Let a day pass")
+  wait(3s)
+  tab.click("Stop the sun")
+  stopped = hour(tab)
+  settle()
+  expect hour(tab) == stopped and stopped != "12:00"
+
+  tab.click("Let a day pass")
+  tab.type("Time of day", "600")
+  settle()
+  expect hour(tab) == "10:00" and tab.is_visible("Let a day pass")
+}
+
+test "drawing, or choosing an example, brings the sun back so that the picture shows" {
+  tab = arrive()
+  tab.type("Time of day", "900")
+  drag(tab, smile)
+  tab.pointer_up()
+  settle()
+  expect hour(tab) == "12:00" and glow_at(tab, smile_middle) > 220
+  tab.type("Time of day", "900")
+  tab.click("Moon")
+  settle()
+  expect hour(tab) == "12:00"
+}
