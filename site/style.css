@@ -14,7 +14,7 @@ body { background: var(--earth) }
 /* The vault takes all the height that it can, with the words and controls beside it. */
 main {
   display: grid;
-  grid-template: "header scene" auto "panel scene" 1fr / 23rem minmax(0, 100dvh);
+  grid-template: "header scene" auto "panel scene" 1fr / 23rem minmax(0, calc(100dvh - 0.75rem));
   justify-content: center;
   column-gap: clamp(0rem, 3vw, 5rem);
   min-height: 100dvh;
@@ -26,7 +26,7 @@ h1 { margin: 0 0 0.6rem; font-size: 2.2rem; font-weight: 400; line-height: 1.08 
 h1 em { display: block; color: var(--gold) }
 main > header p { margin: 0; color: var(--muted-foreground) }
 
-.scene { grid-area: scene; position: sticky; top: 0; display: grid; align-content: center; height: 100dvh }
+.scene { grid-area: scene; position: sticky; top: 0; display: grid; align-content: center; padding-top: 0.75rem; height: 100dvh }
 
 .stage { position: relative; aspect-ratio: 1; isolation: isolate; touch-action: none; user-select: none }
 .stage canvas { position: absolute; inset: 0; width: 100%; height: 100% }
@@ -42,7 +42,7 @@ main > header p { margin: 0; color: var(--muted-foreground) }
 
 .hint {
   position: absolute;
-  inset: auto auto 11% 50%;
+  inset: auto auto 3% 50%;
   translate: -50% 0;
   margin: 0;
   padding: 0.4rem 1rem;

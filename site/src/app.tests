@@ -1,4 +1,4 @@
-import test_tabs { css }
+import test_tabs { css, wait }
 import ./plane { Point, point }
 import ./visitor {
   arrive, drag, draw, glow_at, mark_at, on_stage, settle, smile, smile_middle, stage, tally,
@@ -49,12 +49,12 @@ test "an arc whose mirror can't fit is marked, and stays dark" {
   tab = arrive()
   draw(tab, [point(-50, -488), point(0, -492), point(50, -488)])
   expect tab.texts(css(".tally dd")) == ["1", "0", "0"]
-  expect tab.has_text(css(".misfits"), "1 arc stays dark")
+  expect tab.has_text(css(".misfits"), "for 1 marked arc won’t fit")
   mark = mark_at(tab, point(0, -484))
   expect mark.r > 240 and mark.g < 130 and glow_at(tab, point(0, -490)) == 0
 
   draw(tab, smile)
-  expect tally(tab) == ["2", "1"] and tab.has_text(css(".misfits"), "1 arc stays dark")
+  expect tally(tab) == ["2", "1"] and tab.has_text(css(".misfits"), "for 1 marked arc won’t fit")
 }
 
 test "a stroke that leaves the vault slides along the wall" {
@@ -159,4 +159,25 @@ test "a stroke that needs too many mirrors is refused, and the page says why" {
   tab.pointer_up()
   expect tab.is_visible("That stroke would take the vault past its 200 mirrors.")
   expect tally(tab) == ["1", "1"]
+}
+
+test "the mirrors go up in the order they were drawn, and earlier light stays on" {
+  tab = arrive()
+  draw(tab, smile)
+  drag(tab, [point(-300, -200), point(300, -200)])
+  tab.set_frame_rate(20)
+  tab.pointer_up()
+  wait(300ms)
+  expect glow_at(tab, smile_middle) > 200
+  expect glow_at(tab, point(-220, -202)) > 200 and glow_at(tab, point(250, -202)) < 150
+  settle()
+  expect glow_at(tab, point(250, -202)) > 220
+}
+
+test "Undo while mirrors are going up leaves the earlier drawing whole" {
+  tab = arrive()
+  tab.click("Heart")
+  wait(400ms)
+  tab.click("Undo")
+  expect glow_at(tab, swan_belly) > 200
 }

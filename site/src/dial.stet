@@ -22,7 +22,7 @@ pub fn paint_track(pen: Pen) {
     place = sun.bearing(hour * 60) * track_radius
     if hour % 3 == 0 {
       paint.disc(pen, place, 20, "#0d0b0a")
-      paint.label(pen, "{hour}", place, if hour == 12 { "#f6c572" } else { "#a0937f" }, 21)
+      paint.label(pen, "{hour}", place, if hour == 12 { "#f6c572" } else { "#a0937f" }, 25)
     } else {
       paint.disc(pen, place, 3, "#7d6540")
     }

@@ -1,6 +1,7 @@
 // Paints the light. Its canvas shows a film of traced rays, and nothing else.
 import browser
 import ./film { Film }
+import ./motion
 import ./paint
 import ./plan { Piece }
 import ./rays
@@ -12,11 +13,13 @@ const draft_rays = 3000
 const sharp_size = 900
 const rays_between_pauses = 3000
 
-pub fn paint_draft(canvas: HTMLCanvasElement, pieces: [Piece], time: sun.Time) {
+// Only the first `built` mirrors give light.
+pub fn paint_draft(canvas: HTMLCanvasElement, pieces: [Piece], time: sun.Time, built: F64) {
   stride = plan.ray_count(pieces) / draft_rays + 1
   var light = Film(draft_size)
-  for piece in pieces {
-    for ray in rays.trace(piece.mirror, sun.light_at(time), stride) { light.expose(ray) }
+  for i, piece in pieces {
+    traced = rays.trace(piece.mirror, sun.light_at(time), stride)
+    for ray in motion.first_part(traced, motion.share_done(i, built)) { light.expose(ray) }
   }
 
   show(canvas, light, pieces)

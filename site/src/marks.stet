@@ -2,6 +2,7 @@
 // mirror.
 import browser
 import ./mirror { Mirror }
+import ./motion
 import ./paint { Pen }
 import ./plan { Piece }
 import ./plane { Point, point }
@@ -11,16 +12,30 @@ import ./vault
 
 const silver = "rgb(170 200 226 / 0.6)"
 const chalk = "rgb(222 228 236 / 0.85)"
+const faint_chalk = "rgb(222 228 236 / 0.4)"
 const warning = "#ff6b6b"
 
+// `share` is how much of its mirror has gone up. The rest of the arc is still chalk.
+pub fn paint_piece(pen: Pen, piece: Piece, time: sun.Time, share: F64) {
+  if share < 1.0 {
+    unlit = motion.first_part(piece.arc.reversed().points(16), 1.0 - share)
+    paint.line(pen, unlit, faint_chalk, 2)
+  }
+
+  if share == 0.0 { return }
+  if not piece.mirror.fits { return paint_misfit(pen, piece) }
+  if share == 1.0 { paint_sunbeams(pen, piece.mirror, time) }
+  paint_mirror(pen, motion.first_part(thinned(piece.mirror.line), share))
+}
+
 // A few of the traced rays, on the last of their way down from the roof to a mirror.
-pub fn paint_sunbeams(pen: Pen, strip: Mirror, time: sun.Time) {
+fn paint_sunbeams(pen: Pen, strip: Mirror, time: sun.Time) {
   sunlight = sun.light_at(time)
   beams = (plane.length_of(thinned(strip.line)) / 11.0).to_int_clamped(2, 40)
   arrivals = rays.trace(strip, sunlight, stride: max(strip.facets.size / beams, 1))
 
   // Three faint lines of different lengths make a beam that fades.
-  pen.stroke_style = "rgb(255 232 190 / 0.06)"
+  pen.stroke_style = "rgb(255 232 190 / 0.045)"
   pen.line_width = 1.2
   for length in [20.0, 42.0, 70.0] {
     pen.begin_path()
@@ -36,14 +51,13 @@ pub fn paint_sunbeams(pen: Pen, strip: Mirror, time: sun.Time) {
   }
 }
 
-pub fn paint_mirror(pen: Pen, piece: Piece) {
-  outline = thinned(piece.mirror.line)
+fn paint_mirror(pen: Pen, outline: [Point]) {
   paint.line(pen, outline, "rgb(0 0 0 / 0.3)", 4.5)
   paint.line(pen, outline, silver, 1.7)
 }
 
 // The faint line is the mirror that the arc would have needed.
-pub fn paint_misfit(pen: Pen, piece: Piece) {
+fn paint_misfit(pen: Pen, piece: Piece) {
   paint.line(pen, thinned(piece.mirror.line), "rgb(255 107 107 / 0.4)", 1.5, dashes: [2.0, 6.0])
   paint.line(pen, piece.arc.points(16), warning, 2.5, dashes: [7.0, 7.0])
 

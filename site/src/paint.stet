@@ -45,7 +45,7 @@ pub fn disc(pen: Pen, center: Point, radius: F64, color: Str) {
 }
 
 pub fn label(pen: Pen, text: Str, center: Point, color: Str, size: F64) {
-  pen.font = "{size}px system-ui, sans-serif"
+  pen.font = "{size}px Palatino, 'Times New Roman', serif"
   pen.text_align = :center
   pen.text_baseline = :middle
   pen.fill_style = color

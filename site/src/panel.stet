@@ -101,7 +101,7 @@ view Tally() {
 fn misfit_notice(count: Int) -> Text {
   match count {
     0 => ""
-    1 => "1 arc stays dark, since its mirror won’t fit in the vault. Try further from the wall."
-    else => "{count} arcs stay dark, since their mirrors won’t fit in the vault. Try further from the wall."
+    1 => "The mirror for 1 marked arc won’t fit in the vault. Try further from the wall."
+    else => "The mirrors for {count} marked arcs won’t fit in the vault. Try further from the wall."
   }
 }

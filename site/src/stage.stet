@@ -5,6 +5,7 @@ import ./glow
 import ./hand
 import ./marks
 import ./masonry
+import ./motion
 import ./paint
 import ./sky
 import ./studio
@@ -33,26 +34,22 @@ pub view Stage() {
   }
 
   task paint_light {
-    restart on @light_canvas, studio.current, sky.time
+    restart on @light_canvas, studio.current, studio.built, sky.time
 
     canvas = @light_canvas else return
-    glow.paint_draft(canvas, studio.pieces, sky.time)
+    glow.paint_draft(canvas, studio.pieces, sky.time, studio.built)
+    await until not studio.is_building and not sky.is_day_passing
     await sleep(120ms)
     await glow.paint_sharp(canvas, studio.pieces, sky.time)
   }
 
   task paint_marks {
-    restart on @marks_canvas, @pixels, studio.current, sky.time, hand.chalk
+    restart on @marks_canvas, @pixels, studio.current, studio.built, sky.time, hand.chalk
 
     canvas = @marks_canvas else return
     pen = paint.begin(canvas, @pixels) else return
-    for piece in studio.pieces {
-      if piece.mirror.fits {
-        marks.paint_sunbeams(pen, piece.mirror, sky.time)
-        marks.paint_mirror(pen, piece)
-      } else {
-        marks.paint_misfit(pen, piece)
-      }
+    for i, piece in studio.pieces {
+      marks.paint_piece(pen, piece, sky.time, motion.share_done(i, studio.built))
     }
 
     marks.paint_chalk(pen, hand.chalk)

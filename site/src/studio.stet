@@ -3,6 +3,7 @@ import extra/undo
 import widgets/toasts
 import ./drawing { Drawing }
 import ./examples { Example }
+import ./motion
 import ./plan { plan }
 import ./stroke { Stroke }
 
@@ -12,6 +13,31 @@ pub live misfit_count = @pieces.count(piece => not piece.mirror.fits)
 
 // The page opens on a drawing of its own, which makes way for the visitor's first stroke.
 pub var is_opening = true
+
+// New mirrors go up one after another. This is how many are standing, with a fraction for the one
+// that's going up, and it's infinite once they all are.
+pub var built = 0.0
+pub live is_building = @built.is_finite()
+
+task open { build_from(0.0) }
+
+action build_from(standing: F64) {
+  restart if running
+
+  remaining = F64(@current.arc_count()) - standing
+  if remaining > 0.0 and motion.is_wanted() {
+    @built = standing
+    var watch = await motion.start(), share = 0.0
+    while share < 1.0 {
+      share = await watch.next_share_of(min(0.35 + 0.07 * remaining, 2.2))
+      @built = standing + remaining * share
+    }
+  }
+
+  @built = F64.infinity()
+}
+
+fn finish_building() { build_from(F64.infinity()) }
 
 var history = undo.History<Drawing>.new(max_steps: 200)
 pub live can_undo = @history.can_undo()
@@ -25,24 +51,29 @@ pub fn make_way() {
   if @is_opening { clear() }
 }
 
-pub fn clear() { change_to(Drawing()) }
+pub fn clear() { change_to(Drawing(), standing: 0.0) }
 
-pub fn show(example: Example) { change_to(drawing_of(example)) }
+pub fn show(example: Example) { change_to(drawing_of(example), standing: 0.0) }
 
 pub fn add(drawn: Stroke) {
   var next = @current
   if next.add(drawn) {
-    change_to(next)
+    change_to(next, standing: min(@built, F64(@current.arc_count())))
   } else {
     toasts.show("That stroke would take the vault past its {drawing.most_arcs} mirrors.")
   }
 }
 
-fn change_to(take next: Drawing) {
+fn change_to(take next: Drawing, standing: F64) {
   @is_opening = false
   if next != @current { @history.record(replace(edit @current, next)) }
+  build_from(standing)
 }
 
-pub fn go_back() { @history.undo(edit @current) }
+pub fn go_back() {
+  if @history.undo(edit @current) { finish_building() }
+}
 
-pub fn go_forward() { @history.redo(edit @current) }
+pub fn go_forward() {
+  if @history.redo(edit @current) { finish_building() }
+}
