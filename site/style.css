@@ -69,7 +69,7 @@ main > header p { margin: 0; color: var(--muted-foreground) }
 .panel > section { display: grid; gap: 0.6rem; padding: 0.9rem 0; border-top: 1px solid var(--border) }
 .panel p { margin: 0 }
 
-.buttons { display: flex; gap: 0.5rem }
+.panel .buttons { display: flex; gap: 0.5rem }
 .buttons button { flex: 1 }
 .examples { display: flex; flex-wrap: wrap; align-items: center; justify-content: space-between }
 .examples button { padding-inline: 0.5rem; color: var(--gold) }

@@ -1,5 +1,6 @@
 // The controls and figures beside the vault.
 import icons { Icon }
+import ./address
 import ./examples { Example }
 import ./plan
 import ./sky
@@ -11,6 +12,11 @@ pub view Panel() {
     <DrawingTools/>
     <SunTools/>
     <Tally/>
+    <section class="buttons" aria-label="Share">
+      <button disabled={studio.current.is_empty()} on.click={address.copy_link()}>
+        <Icon name={icons.link}/>"Copy a link"
+      </button>
+    </section>
   </div>
 }
 

@@ -24,6 +24,9 @@ pub fn Spot.near(place: Point) -> Spot {
   }
 }
 
+// Rounding can leave a spot a little past the chalk's reach.
+pub fn Spot.is_within_reach(self) -> Bool { @place().length() <= reach + 1.0 }
+
 pub fn Spot.place(self) -> Point { point(F64(@x), F64(@y)) }
 
 pub data Stroke { spots: List<Spot> } where 1 <= spots.size <= most_spots

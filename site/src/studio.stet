@@ -19,7 +19,7 @@ pub var is_opening = true
 pub var built = 0.0
 pub live is_building = @built.is_finite()
 
-task open { build_from(0.0) }
+task build_first_drawing { build_from(0.0) }
 
 action build_from(standing: F64) {
   restart if running
@@ -52,6 +52,13 @@ pub fn make_way() {
 }
 
 pub fn clear() { change_to(Drawing(), standing: 0.0) }
+
+// The swan isn't worth an Undo to someone who came for another drawing.
+pub fn open(take shared: Drawing) {
+  was_opening = @is_opening
+  change_to(shared, standing: 0.0)
+  if was_opening { @history.clear() }
+}
 
 pub fn show(example: Example) { change_to(drawing_of(example), standing: 0.0) }
 

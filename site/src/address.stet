@@ -1,0 +1,40 @@
+// Keeps the drawing in the page's address, so that it outlasts a reload and can be sent to a
+// friend.
+import browser
+import router
+import widgets/toasts
+import ./link
+import ./sky
+import ./studio
+
+live code = if studio.is_opening { "" } else { link.encode(studio.current) }
+
+task read {
+  restart on router.url
+
+  given = router.fragment()
+  if given == @code { return }
+  if link.decode(given) is some(shared) {
+    studio.open(shared)
+    sky.return_to_noon()
+  } else {
+    toasts.show("That link is damaged, so its drawing can’t be shown.", kind: :warning)
+    router.replace("#{@code}")
+  }
+}
+
+task write {
+  restart on @code
+
+  if not studio.is_opening and router.fragment() != @code { router.replace("#{@code}") }
+}
+
+pub action copy_link() {
+  skip if running
+
+  if await Clipboard.write(window.location.href) {
+    toasts.show("Copied a link to this drawing.", kind: :success)
+  } else {
+    toasts.show("This browser wouldn’t copy it. The address bar has the same link.", kind: :warning)
+  }
+}

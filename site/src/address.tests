@@ -1,0 +1,46 @@
+import test_tabs { css }
+import ./plane { point }
+import ./visitor { arrive, draw, glow_at, settle, smile, smile_middle, stage, tally }
+
+with test_tabs
+
+test "a drawing outlasts a reload, and so does an Undo" {
+  tab = arrive()
+  draw(tab, smile)
+  draw(tab, [point(0, -200)])
+  tab.click("Undo")
+  before = glow_at(tab, smile_middle)
+  tab.reload()
+  settle()
+  expect tally(tab) == ["1", "1"] and glow_at(tab, smile_middle) > 220 and before > 200
+  expect tab.is_disabled("Undo") and tab.count(css(".hint")) == 0
+}
+
+test "a copied link shows a friend the same drawing" {
+  tab = arrive()
+  tab.click("Fish")
+  draw(tab, smile)
+  tab.click("Copy a link")
+  expect tab.is_visible("Copied a link to this drawing.")
+  (_, fragment) = (tab.copied() else "").cut('#')
+  friend = arrive("/#{fragment else ""}")
+  expect friend.texts(css(".tally dd")) == tab.texts(css(".tally dd"))
+  expect glow_at(friend, smile_middle) == glow_at(tab, smile_middle)
+}
+
+test "a link that's opened over a drawing can be undone" {
+  tab = arrive("/#fkfk")
+  tab.visit("/#fkfk-akak")
+  expect tally(tab) == ["2", "2"]
+  tab.click("Undo")
+  expect tally(tab) == ["1", "1"] and tab.address() == "/#fkfk"
+}
+
+test "a damaged link is explained, and the page still works" {
+  tab = arrive("/#fkf")
+  expect tab.is_visible("That link is damaged, so its drawing can’t be shown.")
+  draw(tab, [point(0, 0)])
+  expect tab.attribute(css(stage), "aria-label") == "The vault’s floor, with 1 stroke on it"
+  tab.visit("/#oops!")
+  expect tally(tab) == ["1", "1"] and tab.address() == "/#fkfk"
+}

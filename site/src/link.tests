@@ -1,0 +1,30 @@
+import ./plan { plan }
+import ./plane { point }
+import ./shapes { scribble }
+
+test "a link is short and plain" {
+  whole = Drawing.of([Stroke.through([point(0, 0), point(12, -468)]), Stroke(point(-1, 1))])
+  expect whole.map(encode) == "fkfkg010-fjfl"
+}
+
+test "any drawing comes back from its link" (strokes: List<(Spot, Spot, Spot)>) {
+  var whole = Drawing()
+  for (a, b, c) in strokes[..min(strokes.size, 4)] { _ = whole.add(scribble(a, [b, c])) }
+  expect decode(encode(whole)) == whole
+}
+
+test "a damaged link is refused" {
+  expect decode(each("fkf", "fkfk-", "-", "fkfz", "vvfk", "0000", "fké", "FKFK")) is none
+}
+
+test "a link can't hold more than a hand could draw" {
+  expect decode("fkfk".repeat(600)) is not none and decode("fkfk".repeat(601)) is none
+  expect decode("fkfk" + "-fkfk".repeat(200)) is none
+}
+
+// A link that's written by hand can repeat a spot, or jitter on one, as no pointer can.
+test "a forged link still gives sound mirrors" (steps: List<(u8, u8)>) {
+  spots = steps.map(((x, y)) => Spot { x: Int(x % 5), y: Int(y % 3) })
+  whole = decode(spots.map(spot_text).join("")) else panic("it was refused")
+  for piece in plan(whole.chains) { expect piece.mirror.fits }
+}
