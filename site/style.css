@@ -79,6 +79,16 @@ main > header p { margin: 0; color: var(--muted-foreground) }
 .hour span { color: var(--muted-foreground) }
 .panel input[type="range"] { width: 100% }
 
+.switches { display: flex; justify-content: space-between; gap: 0.5rem }
+.story { min-height: 3em; font-variant-numeric: tabular-nums }
+
+/* workings.stet paints with these colors. */
+.key { display: flex; gap: 1.2rem; color: var(--muted-foreground) }
+.key span::before { content: ""; display: inline-block; width: 1.2rem; height: 3px; margin-right: 0.4rem; vertical-align: middle }
+.key .left::before { background: #4fd8c4 }
+.key .right::before { background: #c9a0ff }
+.key .cut::before { width: 6px; height: 6px; border-radius: 50%; background: #fff }
+
 .tally { display: grid; grid-template-columns: 1fr 1fr 1.3fr; margin: 0 }
 .tally div { display: flex; align-items: baseline; gap: 0.4rem }
 .tally dt { order: 1; color: var(--muted-foreground); font-weight: 400; text-transform: lowercase }

@@ -1,5 +1,6 @@
 // What the pointer is doing on the stage. Only the first finger down counts.
 import ./dial
+import ./lens
 import ./paint { stage_width }
 import ./plane { Point, point }
 import ./sky
@@ -45,6 +46,7 @@ pub fn press(event: PointerEvent) {
 pub fn move(event: PointerEvent) {
   place = place_of(event)
   @is_over_track = dial.is_on_track(place)
+  if @gesture is :idle { lens.follow_near(place) }
   if event.id != @pointer_id { return }
   if @gesture is :moving_sun { sky.pull_toward(place) }
   if edit @gesture is :drawing(drawn) { drawn.extend_to(place) }

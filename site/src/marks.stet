@@ -16,7 +16,7 @@ const faint_chalk = "rgb(222 228 236 / 0.4)"
 const warning = "#ff6b6b"
 
 // `share` is how much of its mirror has gone up. The rest of the arc is still chalk.
-pub fn paint_piece(pen: Pen, piece: Piece, time: sun.Time, share: F64) {
+pub fn paint_piece(pen: Pen, piece: Piece, time: sun.Time, share: F64, shows_mirror: Bool) {
   if share < 1.0 {
     unlit = motion.first_part(piece.arc.reversed().points(16), 1.0 - share)
     paint.line(pen, unlit, faint_chalk, 2)
@@ -24,6 +24,7 @@ pub fn paint_piece(pen: Pen, piece: Piece, time: sun.Time, share: F64) {
 
   if share == 0.0 { return }
   if not piece.mirror.fits { return paint_misfit(pen, piece) }
+  if not shows_mirror { return }
   if share == 1.0 { paint_sunbeams(pen, piece.mirror, time) }
   paint_mirror(pen, motion.first_part(thinned(piece.mirror.line), share))
 }

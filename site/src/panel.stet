@@ -2,6 +2,7 @@
 import icons { Icon }
 import ./address
 import ./examples { Example }
+import ./lens
 import ./plan
 import ./sky
 import ./studio
@@ -12,6 +13,7 @@ pub view Panel() {
     <DrawingTools/>
     <SunTools/>
     <Tally/>
+    <Workings/>
     <section class="buttons" aria-label="Share">
       <button disabled={studio.current.is_empty()} on.click={address.copy_link()}>
         <Icon name={icons.link}/>"Copy a link"
@@ -110,4 +112,52 @@ fn misfit_notice(count: Int) -> Text {
     1 => "The mirror for 1 marked arc won’t fit in the vault. Try further from the wall."
     else => "The mirrors for {count} marked arcs won’t fit in the vault. Try further from the wall."
   }
+}
+
+view Workings() {
+  <section aria-label="What to show">
+    <div class="switches">
+      <label>
+        <input
+          type="checkbox"
+          role="switch"
+          checked={lens.shows_mirrors}
+          on.change={lens.show_mirrors(checked)}
+        />
+        "Show mirrors"
+      </label>
+      <label>
+        <input
+          type="checkbox"
+          role="switch"
+          checked={lens.shows_workings}
+          on.change={lens.show_workings(checked)}
+        />
+        "Follow one ray"
+      </label>
+    </div>
+    if lens.followed is some(followed) {
+      <input
+        type="range"
+        aria-label="Ray to follow"
+        aria-valuetext={followed.story()}
+        min="0"
+        max={lens.last_stop}
+        value={lens.stop}
+        on.input={lens.follow(value)}
+      />
+      <p class="story">{followed.story()}</p>
+      <p class="key">
+        <span class="left">"bends left"</span>
+        <span class="right">"bends right"</span>
+        <span class="cut">"cut"</span>
+      </p>
+    } else if lens.shows_workings {
+      <p class="story">"There are no rays yet. Draw something first."</p>
+    } else {
+      <p class="muted">
+        "The bright curve in a sunlit mug is a caustic, where reflected rays crowd together. So is every line here. Your stroke is cut into arcs that bend one way, and each gets one mirror, under its own slit in the roof."
+      </p>
+    }
+  </section>
 }

@@ -3,12 +3,14 @@ import browser
 import ./dial
 import ./glow
 import ./hand
+import ./lens
 import ./marks
 import ./masonry
 import ./motion
 import ./paint
 import ./sky
 import ./studio
+import ./workings
 
 pub view Stage() {
   var stones_canvas: HTMLCanvasElement? = none
@@ -44,16 +46,17 @@ pub view Stage() {
   }
 
   task paint_marks {
-    restart on @marks_canvas, @pixels, studio.current, studio.built, sky.time, hand.chalk
+    restart on @marks_canvas,
+      @pixels,
+      studio.current,
+      studio.built,
+      sky.time,
+      hand.chalk,
+      lens.shows_mirrors,
+      lens.followed
 
     canvas = @marks_canvas else return
-    pen = paint.begin(canvas, @pixels) else return
-    for i, piece in studio.pieces {
-      marks.paint_piece(pen, piece, sky.time, motion.share_done(i, studio.built))
-    }
-
-    marks.paint_chalk(pen, hand.chalk)
-    dial.paint_sun(pen, sky.time)
+    if paint.begin(canvas, @pixels) is some(pen) { paint_over_light(pen) }
   }
 
   <div
@@ -78,4 +81,18 @@ pub view Stage() {
       <p class="hint">"Draw on the floor to begin your own"</p>
     }
   </div>
+}
+
+fn paint_over_light(pen: paint.Pen) {
+  for i, piece in studio.pieces {
+    marks.paint_piece(pen, piece, sky.time, motion.share_done(i, studio.built), lens.shows_mirrors)
+  }
+
+  if lens.followed is some(followed) {
+    workings.paint_arcs(pen, studio.pieces)
+    workings.paint_probe(pen, studio.pieces, followed)
+  }
+
+  marks.paint_chalk(pen, hand.chalk)
+  dial.paint_sun(pen, sky.time)
 }

@@ -1,0 +1,51 @@
+import test_tabs { BrowserTab, css }
+import ./plan { plan }
+import ./plane { point }
+import ./stroke { Stroke }
+import ./tracery
+import ./visitor { arrive, draw, glow_at, mark_at, point_at, smile, smile_middle }
+
+with test_tabs
+
+fn story(tab: BrowserTab) -> Text { tab.texts(css(".story")).join("") }
+
+test "hiding the mirrors leaves their light" {
+  tab = arrive()
+  draw(tab, smile)
+  on_mirror = plan([tracery.arcs_of(Stroke.through(smile))])[0].mirror.line[200]
+  expect [-1.0, 0.0, 1.0].any(y => mark_at(tab, on_mirror + point(0, y)).b > 120)
+  tab.click("Show mirrors")
+  expect mark_at(tab, on_mirror).a == 0 and glow_at(tab, smile_middle) > 220
+}
+
+test "pointing at an arc follows its ray, which misses once the sun moves" {
+  tab = arrive()
+  draw(tab, [point(0, -200)])
+  draw(tab, smile)
+  tab.click("Follow one ray")
+  expect story(tab).starts_with("Arc 1 ")
+
+  // The smile is drawn from left to right along the bottom of a circle, so it bends left.
+  point_at(tab, smile_middle)
+  expect story(tab)
+    .starts_with("Arc 2 bends left. This ray comes in at 45.0° to the normal, leaves at 45.0°")
+  expect story(tab).ends_with("grazes the arc.") and tab.value("Ray to follow") == "22"
+  teal = mark_at(tab, smile[1])
+  expect teal.g > 200 and teal.r < 120
+
+  tab.type("Time of day", "740")
+  expect story(tab).ends_with("misses its mark.")
+}
+
+test "the followed ray stays in the drawing as that shrinks" {
+  tab = arrive()
+  tab.click("Follow one ray")
+  tab.type("Ray to follow", "300")
+  expect story(tab).starts_with("Arc 21 ")
+  tab.click("Clear")
+  expect story(tab) == "There are no rays yet. Draw something first."
+  draw(tab, smile.reversed())
+  expect story(tab).starts_with("Arc 1 bends right.")
+  violet = mark_at(tab, smile[6])
+  expect violet.b > 240 and violet.g < 180
+}

@@ -1,0 +1,30 @@
+import ./arc { Arc }
+import ./plan { plan }
+import ./plane { point }
+
+// The middle of this arc runs straight across the sunlight, so its ray has to turn through 90°.
+fn level_arc(y: F64) -> List<Piece> {
+  plan([[Arc.between(point(-60, y), point(60, y), 0.1, 0.1, true)]])
+}
+
+test "the middle ray of a level arc meets its mirror at 45°" {
+  expect at_stop(level_arc(0), 7, sun.noon)?.story()
+    == "Arc 1 bends right. This ray comes in at 45.0° to the normal, leaves at 45.0°, and grazes the arc."
+}
+
+test "a ray misses once the sun has moved, and in the end its facet is in shade" {
+  expect at_stop(level_arc(0), 7, sun.noon + 5)?.story().ends_with("misses its mark.") == true
+  expect [sun.dawn, sun.dusk].count(time => at_stop(level_arc(0), 7, time)?.path.is_empty() == true)
+    == 1
+}
+
+test "an arc with no room for its mirror has no ray to follow" {
+  expect at_stop(level_arc(-488), 7, sun.noon)?.story()
+    == "Arc 1 bends right. Its mirror would run through the wall, so it has no rays."
+}
+
+test "only a stop that's within reach is picked" {
+  expect nearest_stop(level_arc(0), point(1, 20), 30) == 7
+  expect nearest_stop(level_arc(0), point(1, 40), 30) is none
+  expect at_stop([], 0, sun.noon) is none
+}
