@@ -21,7 +21,7 @@ pub fn paint_track(pen: Pen) {
   for hour in 6..=18 {
     place = sun.bearing(hour * 60) * track_radius
     if hour % 3 == 0 {
-      paint.disc(pen, place, 20, "#0d0b0a")
+      paint.disc(pen, place, 20, paint.earth)
       paint.label(pen, "{hour}", place, if hour == 12 { "#f6c572" } else { "#a0937f" }, 25)
     } else {
       paint.disc(pen, place, 3, "#7d6540")
@@ -31,7 +31,7 @@ pub fn paint_track(pen: Pen) {
 
 pub fn paint_sun(pen: Pen, time: Time) {
   center = sun.bearing(time) * track_radius
-  paint.disc(pen, center, 27, "#0d0b0a")
+  paint.disc(pen, center, 27, paint.earth)
   paint.disc(pen, center, 14.5, "#ffe2a0")
   for i in 0..12 {
     spoke = plane.rotated(sun.bearing(time), F64(i) * tau / 12.0)

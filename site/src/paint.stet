@@ -6,6 +6,9 @@ import ./plane { Point }
 // The stage is a square that holds the vault, its wall and the sun's track.
 pub const stage_width = 1170.0
 
+// The ground that the vault is buried in, as in style.css.
+pub const earth = "#0d0b0a"
+
 pub type Pen = CanvasRenderingContext2D
 
 // Setting a canvas's size throws its memory away, so this does that only if the size has changed.

@@ -3,6 +3,7 @@ import icons { Icon }
 import ./address
 import ./examples { Example }
 import ./lens
+import ./picture
 import ./plan
 import ./sky
 import ./studio
@@ -14,11 +15,7 @@ pub view Panel() {
     <SunTools/>
     <Tally/>
     <Workings/>
-    <section class="buttons" aria-label="Share">
-      <button disabled={studio.current.is_empty()} on.click={address.copy_link()}>
-        <Icon name={icons.link}/>"Copy a link"
-      </button>
-    </section>
+    <Sharing/>
   </div>
 }
 
@@ -159,5 +156,16 @@ view Workings() {
         "The bright curve in a sunlit mug is a caustic, where reflected rays crowd together. So is every line here. Your stroke is cut into arcs that bend one way, and each gets one mirror, under its own slit in the roof."
       </p>
     }
+  </section>
+}
+
+view Sharing() {
+  <section class="buttons" aria-label="Sharing">
+    <button disabled={studio.current.is_empty()} on.click={address.copy_link()}>
+      <Icon name={icons.link}/>"Copy a link"
+    </button>
+    <button disabled={studio.current.is_empty()} on.click={picture.save()}>
+      <Icon name={icons.download}/>"Save a picture"
+    </button>
   </section>
 }

@@ -21,7 +21,7 @@ pub fn paint_arcs(pen: Pen, pieces: [Piece]) {
 
   for piece in pieces {
     for cut in [piece.arc.start, piece.arc.end] {
-      paint.disc(pen, cut, 5, "#0d0b0a")
+      paint.disc(pen, cut, 5, paint.earth)
       paint.disc(pen, cut, 3, "#fff")
     }
   }
@@ -40,7 +40,7 @@ pub fn paint_probe(pen: Pen, pieces: [Piece], followed: Probe) {
   }
 
   paint.disc(pen, followed.target, 9, ray_color)
-  paint.disc(pen, followed.target, 5.5, "#0d0b0a")
+  paint.disc(pen, followed.target, 5.5, paint.earth)
 }
 
 fn paint_angles(pen: Pen, bounce: Bounce) {
