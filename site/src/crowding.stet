@@ -17,7 +17,7 @@ pub fn Crowding.new() -> Crowding {
 }
 
 // Raises the cost at a place to at least `cost`, falling off to nothing `reach` away.
-pub fn Crowding.claim_room(edit self, place: Point, reach: F64, cost: F64) {
+pub fn Crowding.reserve(edit self, place: Point, reach: F64, cost: F64) {
   for row in cell_of(place.y - reach)..=cell_of(place.y + reach) {
     for column in cell_of(place.x - reach)..=cell_of(place.x + reach) {
       nearness = 1.0 - plane.distance(place, center_of(column, row)) / reach

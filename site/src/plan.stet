@@ -21,14 +21,27 @@ pub fn plan(chains: [List<Arc>]) -> List<Piece> {
   claim identical(result.map(piece => piece.arc), chains.flat_map(chain => chain))
 
   var pieces = List<Piece>(), floor = Crowding()
-  for chain in chains {
-    for arc in chain {
-      for place in arc.points(6) { floor.claim_room(place, 110.0, 12.0) }
-    }
+  for done, chain in chains {
+    invariant identical(pieces.map(piece => piece.arc), chains[..done].flat_map(arcs => arcs))
 
-    for arc in chain {
-      pieces.push(Piece { arc, mirror: place_mirror(arc, edit floor) })
-    }
+    pieces.append(plan_chain(chain, edit floor))
+  }
+
+  pieces
+}
+
+fn plan_chain(chain: [Arc], edit floor: Crowding) -> List<Piece> {
+  claim identical(result.map(piece => piece.arc), chain)
+
+  for arc in chain {
+    for place in arc.points(6) { floor.reserve(place, 110.0, 12.0) }
+  }
+
+  var pieces = List<Piece>()
+  for done, arc in chain {
+    invariant identical(pieces.map(piece => piece.arc), chain[..done])
+
+    pieces.push(Piece { arc, mirror: place_mirror(arc, edit floor) })
   }
 
   pieces
@@ -47,7 +60,7 @@ fn place_mirror(arc: Arc, edit floor: Crowding) -> Mirror {
   options = choices(arc, false, floor) + choices(arc, true, floor)
   best = options.min_by(choice => (not choice.fits, choice.cost))
     else panic("each direction offers a choice")
-  for place in line_of(arc, best, outline_steps) { floor.claim_room(place, 36.0, 5.0) }
+  for place in line_of(arc, best, outline_steps) { floor.reserve(place, 36.0, 5.0) }
   Mirror(line_of(arc, best, facets_for(arc)), light_for(arc))
 }
 
