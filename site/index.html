@@ -6,6 +6,7 @@
   <title>Drawing With Gathered Sunlight</title>
   <meta name="description" content="Draw a curve on a vault’s dark floor, and see the mirrors that would gather sunlight along it.">
   <meta name="theme-color" content="#0d0b0a">
+  <link rel="icon" href="/icon.svg">
   %SCRIPTS%
   %STYLES%
 </head>

@@ -21,7 +21,7 @@ main {
   background: var(--earth);
 }
 
-main > header { grid-area: header; padding: clamp(1.25rem, 5vh, 5rem) 1.5rem 0 }
+main > header { grid-area: header; padding: max(1.25rem, (100dvh - 48rem) / 2) 1.5rem 0 }
 h1 { margin: 0 0 0.6rem; font-size: 2.2rem; font-weight: 400; line-height: 1.08 }
 h1 em { display: block; color: var(--gold) }
 main > header p { margin: 0; color: var(--muted-foreground) }
@@ -71,7 +71,7 @@ main > header p { margin: 0; color: var(--muted-foreground) }
 
 .panel .buttons { display: flex; gap: 0.5rem }
 .buttons button { flex: 1 }
-.examples { display: flex; flex-wrap: wrap; align-items: center; justify-content: space-between }
+.examples { display: flex; flex-wrap: wrap; align-items: baseline; justify-content: space-between }
 .examples button { padding-inline: 0.5rem; color: var(--gold) }
 
 .hour { display: flex; align-items: baseline; justify-content: space-between; gap: 0.5rem }
@@ -101,5 +101,7 @@ main > header p { margin: 0; color: var(--muted-foreground) }
   main > header { padding: 1.25rem 1rem 0.5rem }
   h1 { font-size: 1.75rem }
   .scene { position: relative; height: auto }
+  .stage { justify-self: center; width: min(100%, 90dvh) }
+  .hint { bottom: 1%; font-size: 0.9rem; padding-block: 0.2rem }
   .panel { padding: 0 1rem 1rem }
 }

@@ -181,3 +181,28 @@ test "Undo while mirrors are going up leaves the earlier drawing whole" {
   tab.click("Undo")
   expect glow_at(tab, swan_belly) > 200
 }
+
+test "the page fits a phone either way up, and drawing lands where it should" {
+  tab = arrive()
+  (width, height) = each((340, 700), (700, 340))
+  tab.resize(width, height)
+  expect not tab.overflows_horizontally(css("html"))
+  expect tab.bounding_box(css(stage)).height <= F64(height)
+  draw(tab, [point(100, -100)])
+  expect glow_at(tab, point(100, -100)) > 200
+}
+
+// The menu takes the release of the button, so the stroke would otherwise never end.
+test "a menu that opens in the middle of a stroke drops it" {
+  tab = arrive()
+  drag(tab, smile)
+  tab.fire_event(css(stage), "contextmenu")
+  expect tab.has_text(css(".hint"), "Draw a curve here")
+}
+
+test "nothing that a visitor does at random breaks the page" {
+  set_time_limit(2m)
+  tab = arrive()
+  tab.run_random_steps(40)
+  expect tab.is_visible(css(stage))
+}

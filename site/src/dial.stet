@@ -11,6 +11,11 @@ const faint_gold = "rgb(246 197 114 / 0.3)"
 // This is generous, for the sake of fingers, but leaves out the inner half of the wall.
 pub fn is_on_track(place: Point) -> Bool { place.y < 50.0 and 514.0 < place.length() < 640.0 }
 
+// On a phone the sun is smaller than the finger that reaches for it.
+pub fn is_finger_on_sun(place: Point, time: Time) -> Bool {
+  plane.distance(place, sun.bearing(time) * track_radius) < 100.0
+}
+
 pub fn paint_track(pen: Pen) {
   pen.begin_path()
   pen.arc(0, 0, track_radius, pi, tau)

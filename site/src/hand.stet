@@ -30,10 +30,15 @@ fn place_of(event: PointerEvent) -> Point {
 }
 
 pub fn press(event: PointerEvent) {
-  if event.button != 0 or (@gesture is not :idle and event.id != @pointer_id) { return }
+  // On a Mac, a click with Ctrl opens a menu.
+  if event.button != 0 or event.ctrl { return }
+  if @gesture is not :idle and event.id != @pointer_id { return }
   @pointer_id = event.id
   place = place_of(event)
-  if vault.holds(place) {
+  if event.touch and dial.is_finger_on_sun(place, sky.time) {
+    sky.stop()
+    @gesture = :moving_sun
+  } else if vault.holds(place) {
     studio.make_way()
     sky.return_to_noon()
     @gesture = :drawing(Stroke(place))

@@ -1,7 +1,8 @@
 import test_tabs { BrowserTab, css, wait }
 import ./plane { point }
 import ./visitor {
-  arrive, drag, draw, glow_at, mark_at, point_at, settle, smile, smile_middle, tally,
+  arrive, drag, draw, glow_at, mark_at, on_stage, stage, point_at, settle, smile, smile_middle,
+  tally,
 }
 
 with test_tabs
@@ -88,4 +89,14 @@ test "drawing, or choosing an example, brings the sun back so that the picture s
   tab.click("Moon")
   settle()
   expect hour(tab) == "12:00"
+}
+
+test "a finger that lands just under the sun moves it, and doesn't draw" {
+  tab = arrive()
+  tab.resize(390, 800)
+  (from, to) = (on_stage(tab, point(0, -480)), on_stage(tab, point(350, -350)))
+  tab.finger_down(css(stage), from.x, from.y)
+  tab.finger_move(css(stage), to.x, to.y)
+  tab.finger_up()
+  expect hour(tab) == "15:00" and tab.is_visible("Draw on the floor to begin your own")
 }
