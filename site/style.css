@@ -89,7 +89,7 @@ main > header p { margin: 0; color: var(--muted-foreground) }
 .key .right::before { background: #c9a0ff }
 .key .cut::before { width: 6px; height: 6px; border-radius: 50%; background: #fff }
 
-.tally { display: grid; grid-template-columns: 1fr 1fr 1.3fr; margin: 0 }
+.tally { display: flex; justify-content: space-between; gap: 0.5rem; margin: 0 }
 .tally div { display: flex; align-items: baseline; gap: 0.4rem }
 .tally dt { order: 1; color: var(--muted-foreground); font-weight: 400; text-transform: lowercase }
 .tally dd { margin: 0; font: 1.5rem var(--font-heading); font-variant-numeric: lining-nums }

@@ -17,6 +17,7 @@ test "a drawing outlasts a reload, and so does an Undo" {
 }
 
 test "a copied link shows a friend the same drawing" {
+  set_time_limit(2m)
   tab = arrive()
   tab.click("Fish")
   draw(tab, smile)

@@ -1,7 +1,8 @@
 import test_tabs { css, wait }
 import ./plane { Point, point }
 import ./visitor {
-  arrive, drag, draw, glow_at, mark_at, on_stage, settle, smile, smile_middle, stage, tally,
+  arrive, drag, draw, glow_at, mark_at, on_stage, point_at, settle, smile, smile_middle, stage,
+  tally,
 }
 
 with test_tabs
@@ -205,4 +206,23 @@ test "nothing that a visitor does at random breaks the page" {
   tab = arrive()
   tab.run_random_steps(40)
   expect tab.is_visible(css(stage))
+}
+
+test "the light lies exactly over the floor that's drawn on" {
+  tab = arrive()
+  (whole, floor) = (tab.bounding_box(css(stage)), tab.bounding_box(css("#light")))
+  corner = on_stage(tab, point(-500, -500))
+  expect floor.x.is_near(whole.x + corner.x, 0.1) and floor.y.is_near(whole.y + corner.y, 0.1)
+  expect floor.width.is_near(whole.width - 2.0 * corner.x, 0.1) and floor.height == floor.width
+}
+
+test "the page says when a stroke can get no longer, and still lights it" {
+  set_time_limit(3m)
+  tab = arrive()
+  drag(tab, List.filled_by(599, i => plane.rotated(point(150.0 + F64(i) * 0.1, 0), F64(i) * 0.06)))
+  expect tab.count(css(".hint")) == 0
+  point_at(tab, plane.rotated(point(210, 0), 36.0))
+  expect tab.is_visible("That’s as long as one stroke can be")
+  tab.pointer_up()
+  expect tally(tab)[1] != "0" and tab.count(css(".hint")) == 0
 }

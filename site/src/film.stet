@@ -75,7 +75,7 @@ pub fn Film.develop(self, gain: F64, edit pixels: [u8]) {
 }
 
 // An eye adapts to a brighter room, which keeps a busy drawing from washing out.
-pub fn gain_for(total_light: F64) -> F64 { (150.0 / max(total_light, 90.0)).pow(0.45) }
+pub fn gain_for(total_light: F64) -> F64 { (165.0 / max(total_light, 110.0)).pow(0.55) }
 
 // Any more light than this looks no whiter.
 const white = 2.5

@@ -15,18 +15,35 @@ const chalk = "rgb(222 228 236 / 0.85)"
 const faint_chalk = "rgb(222 228 236 / 0.4)"
 const warning = "#ff6b6b"
 
-// `share` is how much of its mirror has gone up. The rest of the arc is still chalk.
-pub fn paint_piece(pen: Pen, piece: Piece, time: sun.Time, share: F64, shows_mirror: Bool) {
-  if share < 1.0 {
-    unlit = motion.first_part(piece.arc.reversed().points(16), 1.0 - share)
-    paint.line(pen, unlit, faint_chalk, 2)
+// Only the first `built` mirrors have gone up. The other arcs are still chalk.
+pub fn paint_pieces(pen: Pen, pieces: [Piece], time: sun.Time, built: F64, shows_mirrors: Bool) {
+  if shows_mirrors { paint_mirrors(pen, pieces, time, built) }
+  for i, piece in pieces {
+    share = motion.share_done(i, built)
+    if share < 1.0 {
+      paint.line(
+        pen,
+        motion.first_part(piece.arc.reversed().points(16), 1.0 - share),
+        faint_chalk,
+        2,
+      )
+    }
+
+    if share > 0.0 and not piece.mirror.fits { paint_misfit(pen, piece) }
+  }
+}
+
+fn paint_mirrors(pen: Pen, pieces: [Piece], time: sun.Time, built: F64) {
+  // A thicket of mirrors is fainter, so that it doesn't hide the drawing.
+  pen.global_alpha = min((30.0 / F64(pieces.size + 1)).sqrt(), 1.0)
+  for i, piece in pieces {
+    share = motion.share_done(i, built)
+    if not piece.mirror.fits { continue }
+    if share == 1.0 { paint_sunbeams(pen, piece.mirror, time) }
+    paint_mirror(pen, motion.first_part(thinned(piece.mirror.line), share))
   }
 
-  if share == 0.0 { return }
-  if not piece.mirror.fits { return paint_misfit(pen, piece) }
-  if not shows_mirror { return }
-  if share == 1.0 { paint_sunbeams(pen, piece.mirror, time) }
-  paint_mirror(pen, motion.first_part(thinned(piece.mirror.line), share))
+  pen.global_alpha = 1
 }
 
 // A few of the traced rays, on the last of their way down from the roof to a mirror.

@@ -46,7 +46,7 @@ fn compose(light: HTMLCanvasElement, pieces: [Piece], time: sun.Time) -> HTMLCan
   pen.draw_image(light, -vault.radius, -vault.radius, 2.0 * vault.radius, 2.0 * vault.radius)
   pen.global_composite_operation = :source_over
 
-  for piece in pieces { marks.paint_piece(pen, piece, time, 1, lens.shows_mirrors) }
+  marks.paint_pieces(pen, pieces, time, F64.infinity(), lens.shows_mirrors)
   dial.paint_sun(pen, time)
   canvas
 }

@@ -6,7 +6,6 @@ import ./hand
 import ./lens
 import ./marks
 import ./masonry
-import ./motion
 import ./paint
 import ./sky
 import ./studio
@@ -85,10 +84,7 @@ pub view Stage() {
 }
 
 fn paint_over_light(pen: paint.Pen) {
-  for i, piece in studio.pieces {
-    marks.paint_piece(pen, piece, sky.time, motion.share_done(i, studio.built), lens.shows_mirrors)
-  }
-
+  marks.paint_pieces(pen, studio.pieces, sky.time, studio.built, lens.shows_mirrors)
   if lens.followed is some(followed) {
     workings.paint_arcs(pen, studio.pieces)
     workings.paint_probe(pen, studio.pieces, followed)
