@@ -33,6 +33,12 @@ test "pointing at an arc follows its ray, which misses once the sun moves" {
   teal = mark_at(tab, smile[1])
   expect teal.g > 200 and teal.r < 120
 
+  // The ray is level there, and is drawn on past the arc in both directions. An arc may lie up to
+  // 3.5 units from its stroke.
+  for x in [-400.0, 200.0] {
+    expect [96.5, 97.5, 98.5, 99.5].any(y => mark_at(tab, point(x, y)).a > 150)
+  }
+
   tab.type("Time of day", "740")
   expect story(tab).ends_with("misses its mark.")
 }
@@ -48,4 +54,13 @@ test "the followed ray stays in the drawing as that shrinks" {
   expect story(tab).starts_with("Arc 1 bends right.")
   violet = mark_at(tab, smile[6])
   expect violet.b > 240 and violet.g < 180
+}
+
+test "a mirror that can't fit isn't drawn in silver" {
+  tab = arrive()
+  along_wall = [point(-50, -488), point(0, -492), point(50, -488)]
+  draw(tab, along_wall)
+  line = plan([tracery.arcs_of(Stroke.through(along_wall))])[0].mirror.line
+  colors = List.filled_by(8, i => mark_at(tab, line[i * line.size / 8]))
+  expect colors.any(color => color.a > 0) and colors.all(color => color.r >= color.b)
 }

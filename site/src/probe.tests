@@ -1,6 +1,8 @@
 import ./arc { Arc }
 import ./plan { plan }
 import ./plane { point }
+import ./shapes
+import ./tracery
 
 // The middle of this arc runs straight across the sunlight, so its ray has to turn through 90°.
 fn level_arc(y: F64) -> List<Piece> {
@@ -27,4 +29,11 @@ test "only a stop that's within reach is picked" {
   expect nearest_stop(level_arc(0), point(1, 20), 30) == 7
   expect nearest_stop(level_arc(0), point(1, 40), 30) is none
   expect at_stop([], 0, sun.noon) is none
+}
+
+test "at noon every stop's ray finds its own mark, whichever way the light runs" {
+  pieces = plan([tracery.arcs_of(shapes.round(point(0, 0), 150, 0, 360))])
+  for stop in 0..pieces.size * stops_an_arc {
+    expect at_stop(pieces, stop, sun.noon)?.story().ends_with("grazes the arc.") == true
+  }
 }

@@ -1,4 +1,6 @@
 import test_tabs { BrowserTab, css, wait }
+import ./arc { Arc }
+import ./plan { plan }
 import ./plane { point }
 import ./visitor {
   arrive, drag, draw, glow_at, mark_at, on_stage, stage, point_at, settle, smile, smile_middle,
@@ -99,4 +101,22 @@ test "a finger that lands just under the sun moves it, and doesn't draw" {
   tab.finger_move(css(stage), to.x, to.y)
   tab.finger_up()
   expect hour(tab) == "15:00" and tab.is_visible("Draw on the floor to begin your own")
+}
+
+test "the drawing melts while the sun is still moving" {
+  tab = arrive()
+  draw(tab, smile)
+  drag(tab, [point(0, -556), point(278, -481.5)])
+  expect glow_along(tab).all(glow => glow < 60)
+}
+
+test "sunbeams come in from where the sun is" {
+  tab = arrive()
+  draw(tab, [point(0, 0)])
+  line = plan([[Arc.dot(point(0, 0))]])[0].mirror.line
+  left_end = line.min_by(corner => corner.x) else panic("a mirror has corners")
+  beside = List.filled_by(30, i => left_end + point(-10, F64(i) - 20.0))
+  expect beside.all(place => mark_at(tab, place).a == 0)
+  tab.type("Time of day", "540")
+  expect beside.any(place => mark_at(tab, place).a > 0)
 }

@@ -58,3 +58,10 @@ test "the arcs follow any stroke from end to end" (first: Spot, rest: List<Spot>
     if places.size > 1 { expect plane.distance_to_line(arc.at(0.5), places) < 8.0 }
   }
 }
+
+test "a wave of 12° is cut, and one of 2° is only a wobble" {
+  expect changes(arcs_of(wave(4, 5))).size == 3
+  expect changes(
+    arcs_along(List.filled_by(151, i => point(F64(i) * 4.0, 0.8 * (F64(i) * 0.084).sin())))
+  ).is_empty()
+}

@@ -29,7 +29,11 @@ pub fn point_at(tab: BrowserTab, place: Point) {
 pub fn drag(tab: BrowserTab, places: [Point]) {
   point_at(tab, places[0])
   tab.pointer_down()
-  for place in places[1..] { point_at(tab, place) }
+  middle = on_stage(tab, point(0, 0))
+  for place in places[1..] {
+    pixel = middle + place * (middle.x / 585.0)
+    tab.point_at(css(stage), pixel.x, pixel.y)
+  }
 }
 
 pub fn draw(tab: BrowserTab, places: [Point]) {
