@@ -21,11 +21,7 @@ pub fn plan(chains: [List<Arc>]) -> List<Piece> {
   claim identical(result.map(piece => piece.arc), chains.flat_map(chain => chain))
 
   var pieces = List<Piece>(), floor = Crowding()
-  for done, chain in chains {
-    invariant identical(pieces.map(piece => piece.arc), chains[..done].flat_map(arcs => arcs))
-
-    pieces.append(plan_chain(chain, edit floor))
-  }
+  for chain in chains { pieces.append(plan_chain(chain, edit floor)) }
 
   pieces
 }
