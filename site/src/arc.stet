@@ -15,7 +15,9 @@ const most_lopsided = 3.0
 // its chord.
 pub fn Arc.between(start: Point, end: Point, lead: F64, trail: F64, bends_right: Bool) -> Arc {
   chord = distance(start, end)
-  if chord < 1.0 { return Arc.dot(start) }
+  if chord < 1.0 {
+    return if bends_right { Arc.dot(start) } else { Arc.dot(start).reversed() }
+  }
 
   least = min(4.0 * least_bow / chord, 0.12)
   first = max(lead, trail / most_lopsided).clamp(least, 1.0)
@@ -27,7 +29,7 @@ pub fn Arc.between(start: Point, end: Point, lead: F64, trail: F64, bends_right:
   Arc { start, control, end }
 }
 
-// An arc so small that its light looks like a single spark.
+// An arc so small that its light looks like a single spark. It bends right.
 pub fn Arc.dot(at: Point) -> Arc {
   Arc { start: at + point(0, -4), control: at + point(3, 0), end: at + point(0, 4) }
 }

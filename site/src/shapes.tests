@@ -1,5 +1,6 @@
 // Strokes that several files' tests draw.
 import math { pi }
+import random
 import ./plane { Point, point }
 import ./stroke { Spot, Stroke }
 
@@ -20,4 +21,10 @@ pub fn wave(humps: Size, height: F64) -> Stroke {
 // Generated spots make a jagged stroke, which may run anywhere in the vault.
 pub fn scribble(first: Spot, rest: [Spot]) -> Stroke {
   Stroke.through([first.place()] + rest.map(spot => spot.place()))
+}
+
+// A jagged stroke in a square of this width, in the middle of the vault.
+pub fn scrawl(seed: u64, width: F64) -> Stroke {
+  var chance = random.new(seed)
+  Stroke.through(List.filled_by(6, _ => (point(chance.float(), chance.float()) - 0.5) * width))
 }

@@ -22,13 +22,18 @@ pub fn arcs_of(drawn: Stroke) -> List<Arc> {
   lines.flat_map(line => arcs_along(line))
 }
 
-fn arcs_along(line: [Point]) -> List<Arc> {
-  turns = List.filled_by(line.size - 1, i => angle_between(heading(line, i), heading(line, i + 1)))
-  pieces = spans.split(bends_of(turns), span => {
+fn arcs_along(line: [Point]) -> List<Arc> { spans_of(line).map(span => arc_over(line, span)) }
+
+fn spans_of(line: [Point]) -> List<Span> {
+  turns = turns_of(line)
+  spans.split(bends_of(turns), span => {
     if is_simple(line, turns, span) { none } else { middle(turns, span) }
   })
+}
 
-  pieces.map(span => arc_over(line, span))
+// The angle through which each step turns, which is positive if that's to the right.
+fn turns_of(line: [Point]) -> List<F64> {
+  List.filled_by(line.size - 1, i => angle_between(heading(line, i), heading(line, i + 1)))
 }
 
 fn heading(line: [Point], i: Int) -> Point { line[min(i + 1, line.size - 1)] - line[max(i - 1, 0)] }

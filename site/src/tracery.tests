@@ -1,5 +1,5 @@
 import ./plane { distance, point }
-import ./shapes { round, scribble, wave }
+import ./shapes { round, scrawl, scribble, wave }
 import ./stroke { Spot }
 
 // Where the chain of arcs changes its direction of bend.
@@ -64,4 +64,24 @@ test "a wave of 12° is cut, and one of 2° is only a wobble" {
   expect changes(
     arcs_along(List.filled_by(151, i => point(F64(i) * 4.0, 0.8 * (F64(i) * 0.084).sin())))
   ).is_empty()
+}
+
+fn expect_arcs_bend_with_spans(drawn: Stroke) {
+  for line in smoothing.smooth_lines(drawn.places()) {
+    expect arcs_along(line).map(arc => arc.turn() < 0.0)
+      == spans_of(line).map(span => span.bend == :left)
+  }
+}
+
+test "a span that's too short to see still gets an arc that bends its way" {
+  side = each(1.0, -1.0)
+  expect_arcs_bend_with_spans(Stroke.through([
+    point(2.0 * side, 6),
+    point(10.0 * side, 12),
+    point(5.0 * side, 3),
+  ]))
+}
+
+test "each arc of a scrawl bends as its span does, however small that is" (seed: u64) {
+  expect_arcs_bend_with_spans(scrawl(seed, each(10.0, 40.0, 600.0)))
 }
