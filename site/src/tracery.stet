@@ -39,9 +39,20 @@ fn turns_of(line: [Point]) -> List<F64> {
 fn heading(line: [Point], i: Int) -> Point { line[min(i + 1, line.size - 1)] - line[max(i - 1, 0)] }
 
 fn bends_of(turns: [F64]) -> List<Bend> {
-  var bends = turns.map(turn => if turn < 0.0 { Bend.left } else { Bend.right })
-  for run in spans.runs(bends) {
-    if turns[run.from..run.to].sum().abs() < wobble { bends[run.from..run.to].fill(:straight) }
+  var bends = List.filled(turns.size, Bend.straight), last_bend_end = 0
+  for run in spans.runs(turns.map(turn => if turn < 0.0 { Bend.left } else { Bend.right })) {
+    // A shaky hand breaks a gentle bend into runs that are each too slight to count. So a run that
+    // falls short takes in the steps before it, as far back as the last bend.
+    var from = run.from, turned = turns[run.from..run.to].sum()
+    while turned.abs() < wobble and from > last_bend_end {
+      from -= 1
+      turned += turns[from]
+    }
+
+    if turned.abs() >= wobble {
+      bends[from..run.to].fill(if turned < 0.0 { Bend.left } else { Bend.right })
+      last_bend_end = run.to
+    }
   }
 
   // Where a straight stretch lies between two opposite bends, the second begins in the middle of

@@ -1,3 +1,5 @@
+import math { pi }
+import random
 import ./plane { distance, point }
 import ./shapes { round, scrawl, scribble, wave }
 import ./stroke { Spot }
@@ -84,4 +86,52 @@ test "a span that's too short to see still gets an arc that bends its way" {
 
 test "each arc of a scrawl bends as its span does, however small that is" (seed: u64) {
   expect_arcs_bend_with_spans(scrawl(seed, each(10.0, 40.0, 600.0)))
+}
+
+// A stroke 800 units long, as a slow hand would leave it, with a spot at every chance.
+fn slowly(tilt: F64, height_at: fn(F64) -> F64) -> Stroke {
+  Stroke.through(List.filled_by(801, i => {
+    x = F64(i - 400)
+    plane.rotated(point(x, height_at(x)), tilt)
+  }))
+}
+
+// Rounding a stroke to whole units breaks a bend like this into many, each of less than 4°.
+test "a long curve of 15° bends its own way" {
+  side = each(1.0, -1.0)
+  arcs = arcs_of(slowly(each(0.0, 0.3, 0.8), x => side * x * x / 6000.0))
+  expect arcs.all(arc => arc.turn().sign() == side)
+}
+
+test "a long S of 9° each way is cut where its bend changes" {
+  side = each(1.0, -1.0)
+  arcs = arcs_of(slowly(each(0.0, 0.3, 0.8), x => side * 10.0 * (x * pi / 400.0).sin()))
+  [cut] = changes(arcs)[..] else panic("it should change its bend once")
+  expect cut.length() < 60.0 and arcs[0].turn().sign() == side
+}
+
+// The furthest that any stretch of these steps turns to one side, in degrees.
+fn most_turned(turns: [F64], side: F64) -> F64 {
+  var most = 0.0
+  for from in 0..turns.size {
+    for to in from + 1..=turns.size { most = max(most, side * turns[from..to].sum()) }
+  }
+
+  most.to_degrees()
+}
+
+test "however a line shakes, it's cut for every bend of 4° and for no smaller one" (seed: u64) {
+  var chance = random.new(seed)
+  shake = each(0.01, 0.04, 0.2)
+  turns = List.filled_by(60, _ => (chance.float() - 0.5) * shake)
+  for run in spans.runs(bends_of(turns)) {
+    part = turns[run.from..run.to]
+    expect if run.bend == :left {
+      most_turned(part, -1) > 4.0
+    } else {
+      most_turned(part, -1) < 4.02
+    }
+
+    expect if run.bend == :right { most_turned(part, 1) > 4.0 } else { most_turned(part, 1) < 4.02 }
+  }
 }
