@@ -7,15 +7,19 @@ import ./tracery
 // With more mirrors than this, the floor is all glare and the page is slow.
 pub const most_arcs = 200
 
-// `chains` has the arcs of each stroke.
+// `chains` has the arcs of each stroke. The claims here give the limit as README.md does, so that
+// they don't follow a slip in `most_arcs`.
 pub type Drawing { pub readonly strokes: List<Stroke>, pub readonly chains: List<List<Arc>> }
   claim @chains.size == @strokes.size
-  claim @chains.sum(chain => chain.size) <= most_arcs
+  claim every i, drawn in @strokes { identical(@chains[i], tracery.arcs_of(drawn)) }
+  claim @chains.sum(chain => chain.size) <= 200
 
 pub fn Drawing.new() -> Drawing { Drawing { strokes: [], chains: [] } }
 
 // Returns none if the strokes need too many mirrors.
 pub fn Drawing.of(strokes: [Stroke]) -> Drawing? {
+  claim if result is some(drawing) { drawing.strokes == strokes }
+
   var whole = Drawing()
   for each_stroke in strokes {
     if not whole.add(each_stroke) { return none }
@@ -31,6 +35,7 @@ pub fn Drawing.arc_count(self) -> Int { @chains.sum(chain => chain.size) }
 // Returns false if the stroke would need too many mirrors.
 pub fn Drawing.add(edit self, drawn: Stroke) -> Bool {
   claim if result { @strokes == old @strokes + [drawn] } else { identical(self, old self) }
+  claim result == (old @chains.sum(chain => chain.size) + tracery.arcs_of(drawn).size <= 200)
 
   arcs = tracery.arcs_of(drawn)
   if @arc_count() + arcs.size > most_arcs { return false }

@@ -1,5 +1,8 @@
 import math
 import ./plane { point }
+import ./shapes { scribble }
+import ./stroke { Spot }
+import ./vault
 
 test "a square is cut at its three corners, and its sides stay straight" {
   square = [point(0, 0), point(100, 0), point(100, 100), point(0, 100), point(0, 0)]
@@ -31,4 +34,11 @@ test "a shaky line comes out straight" {
 test "a stroke that goes nowhere has no lines" {
   expect smooth_lines([point(3, 3)]).is_empty()
   expect smooth_lines([point(3, 3), point(3, 3)]).is_empty()
+}
+
+// The proof that an arc bends its span's way takes this for granted.
+test "a smoothed stroke stays inside the vault" (first: Spot, rest: List<Spot>) {
+  for line in smooth_lines(scribble(first, rest[..min(rest.size, 8)]).places()) {
+    expect line.all(place => vault.holds(place))
+  }
 }

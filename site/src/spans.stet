@@ -55,6 +55,13 @@ pub fn split(bends: [Bend], next_cut: fn(Span) -> Int?) -> List<Span> {
   claim cover(result, bends.size)
   claim every span in result { bends_one_way(span, bends) }
 
+  // Even a span whose own steps are all straight bends as the run that it was cut from does.
+  claim every span in result {
+    any run in runs(bends) {
+      run.from <= span.from and span.to <= run.to and run.bend == span.bend
+    }
+  }
+
   // No span holds both a left turn and a right turn.
   claim every span in result {
     every i in span.from..span.to {

@@ -16,15 +16,34 @@ const most_length = 170.0
 const most_stray = 3.5
 
 pub fn arcs_of(drawn: Stroke) -> List<Arc> {
+  // The arcs are those of the stroke's smooth lines, in order, and a tap is a dot.
+  spec smoothed = smoothing.smooth_lines(drawn.places())
+  claim if smoothed.is_empty() {
+    identical(result, [Arc.dot(drawn.spots[0].place())])
+  } else {
+    identical(result, smoothed.flat_map(line => arcs_along(line)))
+  }
+
   places = drawn.places()
   lines = smoothing.smooth_lines(places)
   if lines.is_empty() { return [Arc.dot(places[0])] }
   lines.flat_map(line => arcs_along(line))
 }
 
-fn arcs_along(line: [Point]) -> List<Arc> { spans_of(line).map(span => arc_over(line, span)) }
+fn arcs_along(line: [Point]) -> List<Arc> {
+  // Each span becomes exactly one arc, which bends its way. A straight one bows to the right.
+  claim result.size == spans_of(line).size
+  claim every i, span in spans_of(line) {
+    result[i].joins(line[span.from], line[span.to], span.bend != :left)
+  }
+
+  spans_of(line).map(span => arc_over(line, span))
+}
 
 fn spans_of(line: [Point]) -> List<Span> {
+  claim spans.cover(result, line.size - 1)
+  claim every span in result { spans.bends_one_way(span, bends_of(turns_of(line))) }
+
   turns = turns_of(line)
   spans.split(bends_of(turns), span => {
     if is_simple(line, turns, span) { none } else { middle(turns, span) }
@@ -66,6 +85,8 @@ fn bends_of(turns: [F64]) -> List<Bend> {
 }
 
 fn arc_over(line: [Point], span: Span) -> Arc {
+  claim result.joins(line[span.from], line[span.to], span.bend != :left)
+
   chord = line[span.to] - line[span.from]
   side = if span.bend == :left { -1.0 } else { 1.0 }
   lead = side * angle_between(heading(line, span.from), chord)
