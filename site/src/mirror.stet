@@ -12,10 +12,28 @@ pub type Mirror {
   pub readonly noon_light: F64,
 }
   claim @fits == @line.all(corner => vault.holds(corner))
+  claim every facet in @facets { is_step_of(facet, @line) }
+
+spec fn is_step_of(facet: Facet, line: [Point]) -> Bool {
+  any i in 1..line.size {
+    identical(facet.from, line[i - 1]) and identical(facet.to, line[i])
+  }
+}
 
 // `normal` points out of the silvered side. `area` is how much light the facet catches when it
 // faces the sun squarely.
-pub data Facet { from: Point, to: Point, normal: Direction, area: F64 }
+pub type Facet {
+  pub readonly from: Point,
+  pub readonly to: Point,
+  pub readonly normal: Direction,
+  pub readonly area: F64,
+}
+  claim is_square_to(@to - @from, @normal)
+
+// To within 1e-12 radians.
+spec fn is_square_to(step: Point, normal: Direction) -> Bool {
+  step.dot(normal.vector()).abs() <= 1e-12 * step.length()
+}
 
 // A mirror along `line` that catches this much light at noon. The strip is cut taller where it's
 // narrow, so that each facet catches an equal share.
@@ -25,9 +43,7 @@ pub fn Mirror.new(take line: List<Point>, light: F64) -> Mirror {
   noon = sun.light_at(sun.noon).vector()
   var facets = List<Facet>()
   for i in 1..line.size {
-    across = (line[i] - line[i - 1]).perpendicular()
-    sunward = if across.dot(noon) < 0.0 { across } else { -across }
-    normal = Direction.of(sunward) else continue
+    normal = normal_of(line[i] - line[i - 1], noon) else continue
     share = light / F64(line.size - 1)
     area = share / max(-normal.vector().dot(noon), 0.01)
     facets.push(Facet { from: line[i - 1], to: line[i], normal, area })
@@ -35,6 +51,14 @@ pub fn Mirror.new(take line: List<Point>, light: F64) -> Mirror {
 
   fits = line.all(corner => vault.holds(corner))
   Mirror { line, fits, facets, noon_light: light }
+}
+
+// The direction that's square to a step, on the side that the sunlight strikes.
+fn normal_of(step: Point, sunlight: Point) -> Direction? {
+  claim if result is some(normal) { is_square_to(step, normal) }
+
+  across = step.perpendicular()
+  Direction.of(if across.dot(sunlight) < 0.0 { across } else { -across })
 }
 
 pub fn Facet.middle(self) -> Point { @from.mix(@to, 0.5) }

@@ -41,6 +41,10 @@ pub type Direction { pub readonly x: F64, pub readonly y: F64 }
 
 // Returns none for a vector that's too short or too long to give a direction accurately.
 pub fn Direction.of(vector: Point) -> Direction? {
+  claim if result is some(way) {
+    vector.cross(way.vector()).abs() <= 1e-14 * vector.length() and vector.dot(way.vector()) > 0.0
+  }
+
   (x, y) = (vector.x, vector.y)
   if not (x.abs() <= 1e6 and y.abs() <= 1e6) { return none }
   length = (x * x + y * y).sqrt()
