@@ -1,15 +1,9 @@
 import ./plan { plan }
-import ./plane { Direction, point, rotated }
-import ./reflection { Bounce }
+import ./plane { point, rotated }
+import ./rays { ray_from }
 import ./shapes { round }
 import ./sun
 import ./tracery { arcs_of }
-
-// A ray with one unit of light, sent straight back from a mirror that faces along `way`.
-fn ray_from(at: Point, way: Point, length: F64) -> Ray {
-  (some(back), some(normal)) = (Direction.of(-way), Direction.of(way)) else panic("no direction")
-  Ray { bounce: Bounce(at, back, normal), length, light: 1 }
-}
 
 test "a ray leaves the same light for its length in any direction, on any size of film" {
   size = each(100, 250)

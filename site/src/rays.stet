@@ -11,55 +11,107 @@ import ./vault
 const most_bounces = 4
 
 // Light on its way from a bounce to the next thing that it meets. It has no direction but the one
-// that its bounce gives it.
-pub data Ray { bounce: Bounce, length: F64, light: F64 }
+// that its bounce gives it, and no other file can make one.
+pub type Ray { pub readonly bounce: Bounce, pub readonly length: F64, pub readonly light: F64 }
 
 pub fn Ray.end(self) -> Point { @bounce.at + @bounce.outgoing * @length }
+
+// The ray is sunlight that has just left the middle of this facet.
+spec fn Ray.starts_on(self, facet: Facet, sunlight: Direction) -> Bool {
+  identical(@bounce.at, facet.from.mix(facet.to, 0.5))
+    and @bounce.incoming == sunlight.vector()
+    and @bounce.normal == facet.normal.vector()
+}
+
+// The ray carries on with the light of the one before it.
+spec fn Ray.takes_over_from(self, last: Ray, strip: Mirror) -> Bool {
+  identical(@light, last.light) and last.leads_to(@bounce, strip)
+}
+
+// The bounce is where the ray ends, takes its direction, and has the normal of a facet.
+spec fn Ray.leads_to(self, next: Bounce, strip: Mirror) -> Bool {
+  identical(next.at, @end())
+    and (next.incoming.x - @bounce.outgoing.x).abs() <= 1e-12
+    and (next.incoming.y - @bounce.outgoing.y).abs() <= 1e-12
+    and any facet in strip.facets { next.normal == facet.normal.vector() }
+}
+
+spec fn Ray.reaches_wall(self) -> Bool {
+  identical(@length, vault.distance_to_wall(@bounce.at, @bounce.outgoing))
+}
 
 // Sends sunlight at one facet in every `stride`, which then stands for those that are skipped.
 pub fn trace(strip: Mirror, sunlight: Direction, stride: Int = 1) -> List<Ray> {
   require stride >= 1
   claim if not strip.fits { result.is_empty() }
 
+  // No ray comes from nowhere.
+  claim every i, ray in result {
+    (any facet in strip.facets { ray.starts_on(facet, sunlight) })
+      or (i > 0 and ray.takes_over_from(result[i - 1], strip))
+  }
+
+  // With none skipped, each facet sends its light once.
+  claim if stride == 1 {
+    identical(result, strip.facets.flat_map(facet => path_from(strip, facet, sunlight)))
+  }
+
   var found = List<Ray>()
-  if not strip.fits { return found }
   for i in 0..(strip.facets.size + stride / 2) / stride {
     facet = strip.facets[i * stride + (stride - 1) / 2]
-    follow(strip, facet, sunlight, F64(stride), edit found)
+    found.append(path_from(strip, facet, sunlight, weight: F64(stride)))
   }
 
   found
 }
 
 // The path of the light that falls on one facet, which is empty if none does.
-pub fn path_from(strip: Mirror, facet: Facet, sunlight: Direction) -> List<Ray> {
-  claim if not strip.fits { result.is_empty() }
+pub fn path_from(strip: Mirror, facet: Facet, sunlight: Direction, weight: F64 = 1.0) -> List<Ray> {
+  proved require any own in strip.facets { identical(own, facet) }
+  claim result.is_empty()
+    == (not strip.fits
+      or facet.light_caught(sunlight) * weight <= 0.0
+      or is_shaded(strip, facet, sunlight))
+  claim if result.first() is some(first) { first.starts_on(facet, sunlight) }
+  claim every i in 1..result.size { result[i].takes_over_from(result[i - 1], strip) }
 
-  var found = List<Ray>()
-  if strip.fits { follow(strip, facet, sunlight, 1.0, edit found) }
-  found
-}
+  // Light goes on to the wall, unless it has bounced four times.
+  claim result.size <= 4
+  claim if result.last() is some(last) { result.size == 4 or last.reaches_wall() }
 
-fn follow(strip: Mirror, facet: Facet, sunlight: Direction, weight: F64, edit found: List<Ray>) {
+  var path = List<Ray>()
   light = facet.light_caught(sunlight) * weight
-  if light <= 0.0 or first_hit(strip, facet.middle(), -sunlight.vector()) is not none { return }
+  if not strip.fits or light <= 0.0 or is_shaded(strip, facet, sunlight) { return path }
 
   var bounce = Bounce(facet.middle(), sunlight, facet.normal)
   for _ in 0..most_bounces {
+    invariant if path.last() is some(last) { last.leads_to(bounce, strip) }
+    invariant every ray in path { identical(ray.light, light) }
+    invariant every i in 1..path.size { path[i].takes_over_from(path[i - 1], strip) }
+
     hit = first_hit(strip, bounce.at, bounce.outgoing)
     length = hit?.distance else vault.distance_to_wall(bounce.at, bounce.outgoing)
     ray = Ray { bounce, length, light }
-    found.push(ray)
-    normal = hit?.normal else return
-    incoming = Direction.of(bounce.outgoing) else panic("a reflection keeps its length")
-    bounce = Bounce(ray.end(), incoming, normal)
+    path.push(ray)
+    normal = hit?.normal else break
+    bounce = Bounce(ray.end(), bounce.onward(), normal)
   }
+
+  path
+}
+
+fn is_shaded(strip: Mirror, facet: Facet, sunlight: Direction) -> Bool {
+  first_hit(strip, facet.middle(), -sunlight.vector()) is not none
 }
 
 data Hit { distance: F64, normal: Direction }
 
 // Where a line from the silvered face of a mirror meets that face again.
 fn first_hit(strip: Mirror, from: Point, way: Point) -> Hit? {
+  claim if result is some(hit) {
+    hit.distance > 0.0 and any facet in strip.facets { identical(hit.normal, facet.normal) }
+  }
+
   // A mirror that gathers light is hollow. So a line that leads away from the facets at both its
   // ends leads away from all of them, and that's the usual case.
   (first, last) = (try strip.facets.first(), try strip.facets.last())

@@ -17,6 +17,12 @@ fn mug(from: F64, to: F64) -> Mirror {
   )
 }
 
+// A ray with one unit of light, sent straight back from a mirror that faces along `way`.
+pub fn ray_from(at: Point, way: Point, length: F64) -> Ray {
+  (some(back), some(normal)) = (Direction.of(-way), Direction.of(way)) else panic("no direction")
+  Ray { bounce: Bounce(at, back, normal), length, light: 1 }
+}
+
 fn distance_to(ray: Ray, place: Point) -> F64 {
   plane.distance_to_line(place, [ray.bounce.at, ray.end()])
 }
@@ -41,6 +47,21 @@ test "light that skims a mug's side strikes it again, and never passes through" 
     expect distance(path[i].bounce.incoming, path[i - 1].bounce.outgoing) < 1e-12
   }
 }
+
+// Light that enters a mug `angle` below its rim strikes it again at every `2 * angle` further on.
+// From 21° that's at 63°, 105° and 147°, and from 11° it would be eight times in all.
+test "light bounces up to four times, and is absorbed where it would bounce a fifth" {
+  strip = mug(0.8, 160.8)
+  leaving = path_from(strip, strip.facets[50], noon_light)
+  expect leaving.map(ray => degrees_round(ray.bounce.at)) == [21.0, 63.0, 105.0, 147.0]
+  expect leaving[3].end().length().is_near(vault.radius, 1e-6)
+
+  absorbed = path_from(strip, strip.facets[25], noon_light)
+  expect absorbed.map(ray => degrees_round(ray.end())) == [33.0, 55.0, 77.0, 99.0]
+  expect absorbed[3].end().length().is_near(300.0, 0.01)
+}
+
+fn degrees_round(place: Point) -> F64 { place.y.atan2(place.x).to_degrees().round() }
 
 test "a mirror shades itself from a low sun" {
   strip = mug(30, 150)

@@ -18,6 +18,10 @@ pub type Bounce {
   claim (sideways(@outgoing, @normal) - sideways(@incoming, @normal)).abs() <= 1e-12
   // Those would hold of any ray at all if the normal were zero.
   claim (outward(@normal, @normal) - 1.0).abs() <= 1e-12
+  // The way out has a length of 1. The loose range is for the prover, which needs one to start
+  // from.
+  claim (outward(@outgoing, @outgoing) - 1.0).abs() <= 2e-13
+  claim @outgoing.x.abs() <= 7.0 and @outgoing.y.abs() <= 7.0
 
 pub fn Bounce.new(at: Point, incoming: Direction, normal: Direction) -> Bounce {
   claim identical(result.at, at)
@@ -26,6 +30,14 @@ pub fn Bounce.new(at: Point, incoming: Direction, normal: Direction) -> Bounce {
   twice_inward = 2.0 * (incoming.x * normal.x + incoming.y * normal.y)
   outgoing = point(incoming.x - twice_inward * normal.x, incoming.y - twice_inward * normal.y)
   Bounce { at, normal: normal.vector(), incoming: incoming.vector(), outgoing }
+}
+
+// The way that the light goes on, with its length put right so that rounding can't build up.
+pub fn Bounce.onward(self) -> Direction {
+  claim never panics
+  claim (result.x - @outgoing.x).abs() <= 1e-12 and (result.y - @outgoing.y).abs() <= 1e-12
+
+  Direction.of(@outgoing) else panic("a reflection keeps its length")
 }
 
 // The angles in degrees between the normal and the ray, before and after the mirror.
