@@ -113,7 +113,7 @@ fn first_hit(strip: Mirror, from: Point, way: Point) -> Hit? {
   }
 
   // A mirror that gathers light is hollow. So a line that leads away from the facets at both its
-  // ends leads away from all of them, and that's the usual case.
+  // ends leads away from all of them, and that's the usual case. optics.tests checks both.
   (first, last) = (try strip.facets.first(), try strip.facets.last())
   if way.dot(first.normal.vector()) > 0.0 and way.dot(last.normal.vector()) > 0.0 { return none }
 

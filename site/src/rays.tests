@@ -1,21 +1,11 @@
 import ./plan { Piece, plan }
 import ./plane { distance, point }
-import ./shapes { round, scribble, wave }
+import ./shapes { mug, round, scribble, wave }
 import ./stroke { Spot }
 import ./sun
 import ./tracery { arcs_of }
 
 const noon_light = sun.light_at(sun.noon)
-
-// The far side of a mug, with a radius of 300, from one angle to another.
-fn mug(from: F64, to: F64) -> Mirror {
-  Mirror(
-    List.filled_by(401, i => {
-      plane.rotated(point(300, 0), (from + (to - from) * F64(i) / 400.0).to_radians())
-    }),
-    1,
-  )
-}
 
 // A ray with one unit of light, sent straight back from a mirror that faces along `way`.
 pub fn ray_from(at: Point, way: Point, length: F64) -> Ray {

@@ -1,6 +1,7 @@
-// Strokes that several files' tests draw.
+// Strokes and mirrors that several files' tests use.
 import math { pi }
 import random
+import ./mirror { Mirror }
 import ./plane { Point, point }
 import ./stroke { Spot, Stroke }
 
@@ -27,4 +28,14 @@ pub fn scribble(first: Spot, rest: [Spot]) -> Stroke {
 pub fn scrawl(seed: u64, width: F64) -> Stroke {
   var chance = random.new(seed)
   Stroke.through(List.filled_by(6, _ => (point(chance.float(), chance.float()) - 0.5) * width))
+}
+
+// The far side of a mug, with a radius of 300, from one angle to another.
+pub fn mug(from: F64, to: F64) -> Mirror {
+  Mirror(
+    List.filled_by(401, i => {
+      plane.rotated(point(300, 0), (from + (to - from) * F64(i) / 400.0).to_radians())
+    }),
+    1,
+  )
 }
