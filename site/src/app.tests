@@ -1,8 +1,8 @@
 import test_tabs { css, wait }
 import ./plane { Point, point }
 import ./visitor {
-  arrive, drag, draw, glow_at, mark_at, on_stage, point_at, settle, smile, smile_middle, stage,
-  tally,
+  along_wall, arrive, drag, draw, glow_at, mark_at, on_badge, on_stage, point_at, settle, smile,
+  smile_middle, stage, tally,
 }
 
 with test_tabs
@@ -48,10 +48,10 @@ test "the rays are counted" {
 
 test "an arc whose mirror can't fit is marked, and stays dark" {
   tab = arrive()
-  draw(tab, [point(-50, -488), point(0, -492), point(50, -488)])
+  draw(tab, along_wall)
   expect tab.texts(css(".tally dd")) == ["1", "0", "0"]
   expect tab.has_text(css(".misfits"), "for 1 marked arc won’t fit")
-  mark = mark_at(tab, point(0, -484))
+  mark = mark_at(tab, on_badge)
   expect mark.r > 240 and mark.g < 130 and glow_at(tab, point(0, -490)) == 0
 
   draw(tab, smile)

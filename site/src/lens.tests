@@ -3,7 +3,7 @@ import ./plan { plan }
 import ./plane { point }
 import ./stroke { Stroke }
 import ./tracery
-import ./visitor { arrive, draw, glow_at, mark_at, point_at, smile, smile_middle }
+import ./visitor { along_wall, arrive, draw, glow_at, mark_at, point_at, smile, smile_middle }
 
 with test_tabs
 
@@ -58,7 +58,6 @@ test "the followed ray stays in the drawing as that shrinks" {
 
 test "a mirror that can't fit isn't drawn in silver" {
   tab = arrive()
-  along_wall = [point(-50, -488), point(0, -492), point(50, -488)]
   draw(tab, along_wall)
   line = plan([tracery.arcs_of(Stroke.through(along_wall))])[0].mirror.line
   colors = List.filled_by(8, i => mark_at(tab, line[i * line.size / 8]))

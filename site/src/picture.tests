@@ -1,5 +1,10 @@
-import test_tabs { BrowserTab, wait }
-import ./visitor { arrive }
+import test_tabs { BrowserTab, TestColor, wait }
+import ./photo { Photo }
+import ./plan { plan }
+import ./plane { Point }
+import ./stroke { Stroke }
+import ./tracery
+import ./visitor { along_wall, arrive, draw, is_warning, on_badge, smile, traced_swan }
 
 with test_tabs
 
@@ -24,6 +29,55 @@ test "the saved picture changes with the sun, and is the same to the byte when i
   expect saved(tab) != at_noon
   tab.type("Time of day", "720")
   expect saved(tab) == at_noon and tab.downloads().size == 3
+}
+
+fn color_at(photo: Photo, place: Point) -> TestColor {
+  pixel = (place / 1170.0 + 0.5) * 1400.0
+  photo.color_at(pixel.x.floor().to_int_clamped(), pixel.y.floor().to_int_clamped())
+}
+
+// The red of the four cells that a pixel of the picture lies between.
+fn reds_round(traced: [u8], place: Point) -> List<Int> {
+  cell = (place + 500.0) * 0.9 - 0.5
+  first = cell.y.floor().to_int_clamped() * 900 + cell.x.floor().to_int_clamped()
+  [first, first + 1, first + 900, first + 901].map(i => Int(traced[i * 4]))
+}
+
+// No stone of the floor is redder than this, and scaling the light may round it by one.
+const reddest_stone = 12
+
+test "all over the floor, the picture shows the light that's traced for its hour and no other" {
+  set_time_limit(2m)
+  time = each(720, 840)
+  tab = arrive()
+  tab.click("Show mirrors")
+  tab.type("Time of day", "{time}")
+  (photo, traced) = (Photo(saved(tab)), traced_swan(time))
+  for y in 0..1400 by 2 {
+    for x in 0..1400 by 2 {
+      place = ((point(F64(x), F64(y)) + 0.5) / 1400.0 - 0.5) * 1170.0
+      if place.length() > 497.0 { continue }
+      (red, near) = (photo.color_at(x, y).r, reds_round(traced, place))
+      expect near.any(light => red >= light - 1)
+        and near.any(light => red <= light + reddest_stone + 1)
+    }
+  }
+}
+
+test "the picture marks an arc whose mirror can't fit, whether or not it shows the mirrors" {
+  set_time_limit(2m)
+  tab = arrive()
+  draw(tab, smile)
+  draw(tab, along_wall)
+  shows_mirrors = each(true, false)
+  if not shows_mirrors { tab.click("Show mirrors") }
+  photo = Photo(saved(tab))
+  expect is_warning(color_at(photo, on_badge))
+
+  // Light is never bluer than it's red, and silver is.
+  on_mirror = plan([tracery.arcs_of(Stroke.through(smile))])[0].mirror.line[200]
+  across = [-1.0, 0.0, 1.0].map(y => color_at(photo, on_mirror + point(0, y)))
+  expect across.any(color => color.b > color.r + 20) == shows_mirrors
 }
 
 test "there's nothing to save or share from an empty floor" {

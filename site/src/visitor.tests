@@ -1,6 +1,12 @@
 // What a visitor does and sees, for the page tests. Places are in the vault's units.
 import test_tabs { BrowserTab, TestColor, css, open_tab, wait }
+import ./examples { Example }
+import ./film { Film }
+import ./plan { plan }
 import ./plane { Point, point }
+import ./rays
+import ./sun
+import ./tracery
 
 pub const stage = ".stage"
 
@@ -64,3 +70,22 @@ pub fn mark_at(tab: BrowserTab, place: Point) -> TestColor {
 
 // The numbers of arcs and of mirrors.
 pub fn tally(tab: BrowserTab) -> List<Text> { tab.texts(css(".tally dd"))[..2].map(text => text) }
+
+// The light of the opening swan as the tracer gives it, with no page: four bytes for each of 900 by
+// 900 cells.
+pub fn traced_swan(time: sun.Time) -> List<u8> {
+  pieces = plan(Example.swan.strokes().map(tracery.arcs_of))
+  var light = Film(900), pixels = List.filled(900 * 900 * 4, u8(0))
+  for piece in pieces {
+    for ray in rays.trace(piece.mirror, sun.light_at(time)) { light.expose(ray) }
+  }
+
+  light.develop(film.gain_for(pieces.sum(piece => piece.mirror.noon_light)), edit pixels)
+  pixels
+}
+
+// This stroke is one arc, with no room for its mirror. The badge that marks it covers `on_badge`.
+pub const along_wall: List<Point> = [point(-50, -488), point(0, -492), point(50, -488)]
+pub const on_badge = point(0, -484)
+
+pub fn is_warning(color: TestColor) -> Bool { color == TestColor { r: 255, g: 107, b: 107, a: 255 } }
