@@ -17,6 +17,13 @@ const warning = "#ff6b6b"
 
 // Only the first `built` mirrors have gone up. The other arcs are still chalk.
 pub fn paint_pieces(pen: Pen, pieces: [Piece], time: sun.Time, built: F64, shows_mirrors: Bool) {
+  // Once they're all up, every piece that doesn't fit is marked. No other ever is.
+  claim every piece in pieces {
+    if built == F64.infinity() and not piece.mirror.fits { paint_misfit(piece: piece) called }
+  }
+
+  claim before paint_misfit(_, piece) { not piece.mirror.fits }
+
   if shows_mirrors { paint_mirrors(pen, pieces, time, built) }
   for i, piece in pieces {
     share = motion.share_done(i, built)
