@@ -1,3 +1,4 @@
+import ./arc { Arc }
 import ./plan { plan }
 import ./plane { point, rotated }
 import ./rays { ray_from }
@@ -49,4 +50,22 @@ test "no light develops as black, and more light is never darker" {
   Film(1).develop(gain_for(0), edit pixels)
   expect pixels == [0, 0, 0, 255]
   for i in 3..palette.size { expect palette[i] >= palette[i - 3] }
+}
+
+test "a busy drawing gets a lower exposure, and a lone spark no more than a sparse drawing" {
+  expect gain_for(660) < gain_for(165) / 2.0 and gain_for(165) == 1.0
+  expect gain_for(0) == gain_for(100)
+}
+
+// The most light that's found across the middle of an arc, which has the floor to itself.
+fn peak_of(length: F64, lead: F64) -> F64 {
+  arc = Arc.between(point(0, length / 2.0), point(0, -length / 2.0), lead, lead, true)
+  var film = Film(900)
+  for ray in rays.trace(plan([[arc]])[0].mirror, sun.light_at(sun.noon)) { film.expose(ray) }
+  List.filled_by(9, i => film.light_at(arc.at(0.5) + point(F64(i - 4), 0))).max() else 0.0
+}
+
+test "arcs of any length and turn glow about as brightly as one another" {
+  peaks = [peak_of(40, 0.12), peak_of(40, 0.45), peak_of(170, 0.05), peak_of(170, 0.45)]
+  expect peaks.all(peak => peak > 0.8 and peaks.all(other => other < 1.2 * peak))
 }

@@ -16,3 +16,15 @@ test "the facets share the noon light equally, and a facet catches none from beh
 
 expect Mirror([point(0, 400), point(100, 480)], 1).fits
 expect not Mirror([point(0, 400), point(100, 495), point(200, 400)], 1).fits
+
+test "a facet that's almost edge on to the sun still catches its share" {
+  facets = Mirror([point(0, 0), point(30, 0), point(32, -100)], 6).facets
+  expect facets[1].light_caught(sun.light_at(sun.noon)).is_near(3.0, 1e-9)
+}
+
+// The claim about `fits` trusts `vault.holds` to say where the wall is.
+test "a mirror fits up to 500 units from the middle in every direction, and no further" {
+  way = plane.rotated(point(1, 0), F64(each(0..24)) * 0.27)
+  expect Mirror([point(0, 0), way * 499.999], 1).fits
+  expect not Mirror([point(0, 0), way * 500.001], 1).fits
+}

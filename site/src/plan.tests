@@ -58,3 +58,20 @@ test "every step of a mirror that fits is a facet" (first: Spot, rest: List<Spot
     }
   }
 }
+
+// The planner measures this at only some corners, so those between may come a hair nearer.
+test "a mirror stands 50 units back from the place that it lights" (first: Spot, rest: List<Spot>) {
+  for piece in pieces_of(scribble(first, rest[..min(rest.size, 3)])) {
+    if not piece.mirror.fits { continue }
+    for i, place in piece.arc.points(piece.mirror.line.size - 1) {
+      expect distance(place, piece.mirror.line[i]) > 49.9
+    }
+  }
+}
+
+test "a mirror that can't fit adds nothing to the rays or to the exposure" {
+  lit = pieces_of(wave(2, 40))
+  both = lit + pieces_of(round(point(0, 0), 494, -130, -50))
+  expect both.size > lit.size
+  expect ray_count(both) == ray_count(lit) and noon_light(both) == noon_light(lit)
+}

@@ -37,3 +37,10 @@ test "at noon every stop's ray finds its own mark, whichever way the light runs"
     expect at_stop(pieces, stop, sun.noon)?.story().ends_with("grazes the arc.") == true
   }
 }
+
+// This arc climbs at 30°, so the ray at its middle turns through 60° or 120°.
+test "the story gives the ray's own angles, and not always 45°" {
+  end = plane.rotated(point(60, 0), (-30.0).to_radians())
+  expect at_stop(plan([[Arc.between(-end, end, 0.1, 0.1, false)]]), 7, sun.noon)?.story()
+    == "Arc 1 bends left. This ray comes in at 30.0° to the normal, leaves at 30.0°, and grazes the arc."
+}

@@ -42,3 +42,11 @@ test "a smoothed stroke stays inside the vault" (first: Spot, rest: List<Spot>) 
     expect line.all(place => vault.holds(place))
   }
 }
+
+test "a turn of 62° is a corner, and one of 52° is smoothed over" {
+  side = each(1.0, -1.0)
+  expect [52.0, 62.0].map(degrees => {
+    end = plane.rotated(point(80, 0), side * degrees.to_radians())
+    smooth_lines([point(-80, 0), point(0, 0), end]).size
+  }) == [1, 2]
+}

@@ -135,3 +135,34 @@ test "however a line shakes, it's cut for every bend of 4° and for no smaller o
     expect if run.bend == :right { most_turned(part, 1) > 4.0 } else { most_turned(part, 1) < 4.02 }
   }
 }
+
+test "a line is cut once it runs past 170 units, and a curve once it turns past about 50°" {
+  expect [168.0, 172.0].map(x => arcs_of(Stroke.through([point(0, 0), point(x, 0)])).size) == [1, 2]
+
+  // Smoothing would straighten its ends, so this curve is given as it is, a degree at each step.
+  curve = List.filled_by(55, i => plane.rotated(point(140, 0), F64(i).to_radians()))
+  expect arcs_along(curve[..=50]).size == 1 and arcs_along(curve).size == 2
+}
+
+// A wandering line, whose bend drifts from one step to the next.
+fn meander(seed: u64) -> List<Point> {
+  var chance = random.new(seed), line: List<Point> = [point(-200, 0)], angle = 0.0, turn = 0.0
+  for _ in 0..100 {
+    turn = (turn + (chance.float() - 0.5) * 0.06) * 0.9
+    angle += turn
+    line.push(line[line.size - 1] + plane.rotated(point(4, 0), angle))
+  }
+
+  line
+}
+
+test "no arc stands for more than 170 units or 52° of a line, or strays 3.5 from it" (seed: u64) {
+  line = meander(seed)
+  arcs = arcs_along(line)
+  for i, span in spans_of(line) {
+    part = line[span.from..=span.to]
+    turned = angle_between(heading(line, span.from), heading(line, span.to))
+    expect plane.length_of(part) <= 170.0 and turned.abs().to_degrees() < 52.0
+    expect part.all(place => arcs[i].distance_to(place) <= 3.5)
+  }
+}
