@@ -37,6 +37,14 @@ test "a link that's opened over a drawing can be undone" {
   expect tally(tab) == ["1", "1"] and tab.address() == "/#fkfk"
 }
 
+test "a link that's opened brings the sun back, so that its drawing shows" {
+  tab = arrive()
+  tab.type("Time of day", "900")
+  tab.visit("/#fkfk")
+  settle()
+  expect tab.value("Time of day") == "720" and glow_at(tab, point(0, 0)) > 220
+}
+
 test "a damaged link is explained, and the page still works" {
   tab = arrive("/#fkf")
   expect tab.is_visible("That link is damaged, so its drawing can’t be shown.")

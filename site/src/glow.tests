@@ -1,5 +1,8 @@
 import test_tabs { BrowserTab, css }
-import ./visitor { arrive, settle, traced_swan }
+import ./examples { Example }
+import ./plane { point }
+import ./tracery
+import ./visitor { arrive, drag, draw, glow_at, settle, smile, smile_middle, traced_swan }
 
 with test_tabs
 
@@ -27,4 +30,20 @@ test "the stage shows just the light that's traced, as the sun leaves noon and r
   tab.click("Back to noon")
   settle()
   expect_light(tab, at_noon)
+}
+
+test "the draft that's shown while the sun moves has the whole drawing at noon" {
+  tab = arrive()
+  drag(tab, [point(278, -481.5), point(0, -556)])
+  for arc in Example.swan.strokes().flat_map(tracery.arcs_of) {
+    expect glow_at(tab, arc.at(0.5)) > 150
+  }
+}
+
+test "a visitor who wants less motion still gets the light, and the sun's return" {
+  tab = arrive()
+  tab.set_reduced_motion(true)
+  tab.type("Time of day", "900")
+  draw(tab, smile)
+  expect tab.value("Time of day") == "720" and glow_at(tab, smile_middle) > 220
 }

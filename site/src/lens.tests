@@ -1,4 +1,5 @@
 import test_tabs { BrowserTab, css }
+import ./arc { Arc }
 import ./plan { plan }
 import ./plane { point }
 import ./stroke { Stroke }
@@ -38,6 +39,11 @@ test "pointing at an arc follows its ray, which misses once the sun moves" {
   for x in [-400.0, 200.0] {
     expect [96.5, 97.5, 98.5, 99.5].any(y => mark_at(tab, point(x, y)).a > 150)
   }
+
+  // It comes straight down to its mirror, from the wall.
+  pieces = plan([[Arc.dot(point(0, -200))], tracery.arcs_of(Stroke.through(smile))])
+  bounce = probe.at_stop(pieces, 22, 720)?.path.first()?.bounce else panic("it has no ray")
+  expect [-1.0, 0.0, 1.0].any(x => mark_at(tab, bounce.at + point(x, -150)).a > 150)
 
   tab.type("Time of day", "740")
   expect story(tab).ends_with("misses its mark.")

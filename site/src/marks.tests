@@ -1,7 +1,9 @@
-import test_tabs { BrowserTab }
+import test_tabs { BrowserTab, css }
 import ./plane { point }
+import ./stroke { Stroke }
+import ./tracery
 import ./visitor {
-  along_wall, arrive, draw, is_warning, mark_at, on_badge, settle, smile, smile_middle,
+  along_wall, arrive, draw, is_warning, mark_at, on_badge, settle, smile, smile_middle, tally,
 }
 
 with test_tabs
@@ -36,4 +38,17 @@ test "the mark goes with Undo, and comes back with Redo and after a reload" {
   expect_only_misfit_marked(tab)
   tab.reload()
   expect_only_misfit_marked(tab)
+}
+
+test "every arc that has no room is dashed and counted" {
+  tab = arrive()
+  strokes = [along_wall, along_wall.map(place => plane.rotated(place, 0.3))]
+  for places in strokes { draw(tab, places) }
+  expect tally(tab) == ["2", "0"] and tab.has_text(css(".misfits"), "for 2 marked arcs won’t fit")
+  for places in strokes {
+    // The dashes are thin, so few pixels are wholly red. These points stop short of the badge.
+    colors =
+      tracery.arcs_of(Stroke.through(places))[0].points(100)[..30].map(at => mark_at(tab, at))
+    expect colors.any(color => color.r > 240 and color.g < 130 and color.a > 200)
+  }
 }

@@ -1,10 +1,13 @@
 import test_tabs { BrowserTab, TestColor, wait }
+import ./arc { Arc }
 import ./photo { Photo }
 import ./plan { plan }
 import ./plane { Point }
 import ./stroke { Stroke }
 import ./tracery
-import ./visitor { along_wall, arrive, draw, is_warning, on_badge, smile, traced_swan }
+import ./visitor {
+  along_wall, arrive, drag, draw, is_warning, mark_at, on_badge, settle, smile, traced_swan,
+}
 
 with test_tabs
 
@@ -78,6 +81,34 @@ test "the picture marks an arc whose mirror can't fit, whether or not it shows t
   on_mirror = plan([tracery.arcs_of(Stroke.through(smile))])[0].mirror.line[200]
   across = [-1.0, 0.0, 1.0].map(y => color_at(photo, on_mirror + point(0, y)))
   expect across.any(color => color.b > color.r + 20) == shows_mirrors
+}
+
+test "the picture shows the sun where it stands, and its beams from there" {
+  set_time_limit(2m)
+  tab = arrive()
+  draw(tab, [point(0, 0)])
+  line = plan([[Arc.dot(point(0, 0))]])[0].mirror.line
+  left_end = line.min_by(corner => corner.x) else panic("a mirror has corners")
+  beside = List.filled_by(30, i => left_end + point(-10, F64(i) - 20.0))
+  at_noon = Photo(saved(tab))
+  tab.type("Time of day", "540")
+  at_nine = Photo(saved(tab))
+  expect color_at(at_noon, point(0, -556)).r == 255 and color_at(at_nine, point(0, -556)).r < 255
+  expect color_at(at_nine, point(-393, -393)).r == 255
+  expect beside.any(place => color_at(at_nine, place).b > color_at(at_noon, place).b + 5)
+}
+
+test "a picture that's saved while the mirrors are going up is whole" {
+  set_time_limit(2m)
+  tab = arrive()
+  drag(tab, smile)
+  tab.pointer_up()
+  drag(tab, along_wall)
+  tab.pointer_up()
+  expect mark_at(tab, on_badge).a == 0
+  early = saved(tab)
+  settle()
+  expect saved(tab) == early
 }
 
 test "there's nothing to save or share from an empty floor" {

@@ -88,4 +88,6 @@ pub fn traced_swan(time: sun.Time) -> List<u8> {
 pub const along_wall: List<Point> = [point(-50, -488), point(0, -492), point(50, -488)]
 pub const on_badge = point(0, -484)
 
-pub fn is_warning(color: TestColor) -> Bool { color == TestColor { r: 255, g: 107, b: 107, a: 255 } }
+pub fn is_warning(color: TestColor) -> Bool {
+  color == TestColor { r: 255, g: 107, b: 107, a: 255 }
+}
