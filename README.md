@@ -22,30 +22,50 @@ It's written in Stet, whose pages are experimental. It has been tried only in Ch
 
 **All the light comes from rays that obey equal-angle reflection.**
 - Proved: every ray leaves its bounce at the angle at which it arrived, on the other side of the
-  normal, to within 1e-12. A ray has no other way to get a direction.
-- Tested: that the normal is square to the mirror, that a mug's rays make the curve they should, and
-  that a ray lights its own path evenly and nothing else.
+  normal, to within 1e-12. That normal is one of its mirror's facets', and is square to that facet.
+- Proved: a traced ray either starts in the middle of a facet with the sun's direction, or takes over
+  the place, direction and light of the ray before it. The light goes on to the wall unless it has
+  bounced four times, and never bounces more. In a sharp picture each facet sends its light once,
+  unless the tracer finds it in shade or catching none. Only the tracer can make a ray.
+- The proofs stop at finding what a ray strikes. That a later bounce lies on the mirror, and that no
+  facet or shadow is missed, is tested against a plain tracer that searches every facet. The real one
+  takes a shortcut that needs each mirror to be hollow, which is only tested too.
+- Tested: where the sun is, that a mug's rays make the curve they should, and that a ray lights its
+  own path evenly and nothing else. The stage and the saved picture are compared with the traced
+  light of the swan, pixel by pixel at sample places.
 
 **A stroke is split wherever it changes its direction of bend.**
-- Proved: given which way each step of a line bends, the pieces cover it with no gap or overlap, and
-  no piece holds both a left turn and a right turn.
-- Tested: smoothing the stroke, finding which way each step bends, and fitting an arc to each piece.
+- Proved: the smoothed lines run from one end of the stroke to the other, with no gap. Given which way
+  each step of a line bends, the pieces cover it with no gap or overlap, and no piece holds both a left
+  turn and a right turn.
+- Proved: each piece becomes exactly one arc, which joins its two ends, or is a spark if they're less
+  than a unit apart. The arc bends the piece's way, provided that those ends are in the vault.
+- Tested: that smoothing keeps a stroke's shape and stays in the vault, finding its corners, and that
+  an arc stays near its piece. So is finding which way each step bends: however a line shakes, it's
+  cut for every bend of 4° and for no smaller one.
 
 **Each piece gets exactly one mirror.**
-- Proved: the plan has every arc once, in order, each with one mirror.
-- Tested: that at noon each mirror's rays graze its own arc from end to end.
+- Proved: a drawing's arcs are always those of its strokes, and the plan has every arc once, in order,
+  each with one mirror.
+- The proofs say nothing of a mirror's shape. It's tested that at noon each mirror's rays graze its
+  own arc from end to end, and that the page shows the plan of the current drawing.
 
 **Pieces whose mirrors can't fit in the vault are marked.**
 - Proved: a mirror counts as fitting exactly when all of its corners are inside the wall, and tracing
   one that doesn't fit gives no rays.
-- Tested: that the mark is painted, and that a plain search finds no other mirror for a marked piece
-  with a few units to spare.
+- Proved: once the mirrors are up, the code that paints the pieces marks each one that doesn't fit,
+  whether or not mirrors are shown. It never marks another. This relies on Stet's experimental model
+  of a page, and doesn't say which pieces that code is given or what a mark looks like.
+- Tested: that the marks show on the stage and in a saved picture, where the wall is, and that a plain
+  search finds no other mirror for a marked piece with a few units to spare.
 
-**Moving the sun melts the drawing, and returning it brings the picture back.** This is only tested.
-A saved picture is the same to the byte once the sun has returned.
+**Moving the sun melts the drawing, and returning it brings the picture back.** This is only tested,
+on the stage and in a saved picture. That picture is the same to the byte once the sun has returned.
 
-It's also proved that a drawing never has more than 200 arcs, and that a stroke which is refused
-leaves it unchanged. Links, Undo, gestures and all the painting are only tested.
+It's also proved that a drawing never has more than 200 arcs, that it refuses a stroke only if that
+would take it past them, and that it's then unchanged. Links, Undo, gestures, brightness, the other
+figures below and the rest of the painting are only tested. The limit of 600 points is checked at run
+time. No proof covers a call that panics or never ends.
 
 ## What was decided where the brief is silent
 
@@ -55,17 +75,20 @@ leaves it unchanged. Links, Undo, gestures and all the painting are only tested.
   again, for up to four bounces in all.
 - A strip is taller or shorter so that each arc glows about as brightly as the next. The whole picture
   then gets one exposure, which is lower for a busy drawing.
-- A stroke is smoothed first, and a bend of less than 4° in all counts as straight.
+- A stroke is smoothed first, and a bend of less than 4° in all counts as straight. Slight bends
+  the same way add up, even with a wobble between them.
 - Besides its changes of bend, a stroke is cut at its corners, and wherever an arc would turn more than
   about 50°, run past 170 units or stray from the stroke. No one mirror could light a whole circle.
 - A straight line gets a bow of about two units, since rays can't crowd along one that has none.
-- A mirror has to stand at least 50 units back along its rays from the place that they light.
+- A mirror has to stand at least 50 units back along its rays from the place that they light, give or
+  take a tenth.
 - A stroke holds 600 points, and the vault 200 arcs. The page says so at either limit.
 - Drawing needs a pointer. Everything else, including the examples, works from the keyboard.
 
 ## The code
 
-It's all in site/src, with each file's tests beside it.
+It's all in site/src, with each file's tests beside it. optics.tests has the plain tracer, and
+photo.tests reads a saved picture back. Commit what `stet prove` keeps in proofs/.
 
 | Job | Files |
 |-|-|
