@@ -1,4 +1,4 @@
-import test_tabs { BrowserTab, css }
+import test_tabs { BrowserTab, css, open_blank_tab }
 import ./examples { Example }
 import ./plane { point }
 import ./tracery
@@ -7,13 +7,13 @@ import ./visitor { arrive, drag, draw, glow_at, settle, smile, smile_middle, tra
 with test_tabs
 
 // This reads a line of cells that slants across the whole floor, and the brightest in some rows.
-fn expect_light(tab: BrowserTab, traced: [u8]) {
-  pixels_a_cell = tab.bounding_box(css("#light")).width / 900.0
-  for row in 100..800 by 10 {
-    brightest = List.filled_by(900, x => x).max_by(x => traced[(row * 900 + x) * 4]) else 0
+fn expect_light(tab: BrowserTab, traced: [u8], size: Int = 900) {
+  pixels_a_cell = tab.bounding_box(css("#light")).width / F64(size)
+  for row in size / 9..size * 8 / 9 by 10 {
+    brightest = List.filled_by(size, x => x).max_by(x => traced[(row * size + x) * 4]) else 0
     for column in [row, brightest] {
       (x, y) = ((F64(column) + 0.5) * pixels_a_cell, (F64(row) + 0.5) * pixels_a_cell)
-      (shown, wanted) = (tab.color_at(css("#light"), x, y), traced[(row * 900 + column) * 4..])
+      (shown, wanted) = (tab.color_at(css("#light"), x, y), traced[(row * size + column) * 4..])
       expect [shown.r, shown.g, shown.b, shown.a] == wanted[..4].map(byte => Int(byte))
     }
   }
@@ -36,13 +36,17 @@ test "the draft that's shown while the sun moves has the whole drawing at noon" 
   tab = arrive()
   drag(tab, [point(278, -481.5), point(0, -556)])
   for arc in Example.swan.strokes().flat_map(tracery.arcs_of) {
-    expect glow_at(tab, arc.at(0.5)) > 150
+    for place in arc.points(4)[1..4] { expect glow_at(tab, place) > 150 }
   }
+
+  // A draft has about 3,000 rays, which is one in four of the swan's.
+  expect_light(tab, traced_swan(720, size: 500, stride: 4), size: 500)
 }
 
 test "a visitor who wants less motion still gets the light, and the sun's return" {
-  tab = arrive()
+  tab = open_blank_tab()
   tab.set_reduced_motion(true)
+  tab.visit("/")
   tab.type("Time of day", "900")
   draw(tab, smile)
   expect tab.value("Time of day") == "720" and glow_at(tab, smile_middle) > 220

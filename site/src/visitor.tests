@@ -71,13 +71,13 @@ pub fn mark_at(tab: BrowserTab, place: Point) -> TestColor {
 // The numbers of arcs and of mirrors.
 pub fn tally(tab: BrowserTab) -> List<Text> { tab.texts(css(".tally dd"))[..2].map(text => text) }
 
-// The light of the opening swan as the tracer gives it, with no page: four bytes for each of 900 by
-// 900 cells.
-pub fn traced_swan(time: sun.Time) -> List<u8> {
+// The light of the opening swan as the tracer gives it, with no page: four bytes for each cell of
+// the film.
+pub fn traced_swan(time: sun.Time, size: Size = 900, stride: Int = 1) -> List<u8> {
   pieces = plan(Example.swan.strokes().map(tracery.arcs_of))
-  var light = Film(900), pixels = List.filled(900 * 900 * 4, u8(0))
+  var light = Film(size), pixels = List.filled(size * size * 4, u8(0))
   for piece in pieces {
-    for ray in rays.trace(piece.mirror, sun.light_at(time)) { light.expose(ray) }
+    for ray in rays.trace(piece.mirror, sun.light_at(time), stride) { light.expose(ray) }
   }
 
   light.develop(film.gain_for(pieces.sum(piece => piece.mirror.noon_light)), edit pixels)
