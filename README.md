@@ -25,19 +25,19 @@ It's written in Stet, whose pages are experimental. It has been tried only in Ch
   normal, to within 1e-12. That normal is one of its mirror's facets', and is square to that facet.
 - Proved: a traced ray either starts in the middle of a facet with the sun's direction, or takes over
   the place, direction and light of the ray before it. The light goes on to the wall unless it has
-  bounced four times, and never bounces more. In a sharp picture each facet sends its light once,
-  unless the tracer finds it in shade or catching none. Only the tracer can make a ray.
+  bounced four times, and never bounces more. Unless it's asked to skip facets, as for a draft, the
+  tracer sends light once from each one that it finds sunlit. Only the tracer can make a ray.
 - The proofs stop at finding what a ray strikes. That a later bounce lies on the mirror, and that no
   facet or shadow is missed, is tested against a plain tracer that searches every facet. The real one
   takes a shortcut that needs each mirror to be hollow, which is only tested too.
-- Tested: where the sun is, that a mug's rays make the curve they should, and that a ray lights its
-  own path evenly and nothing else. The stage and the saved picture are compared with the traced
-  light of the swan, pixel by pixel at sample places.
+- Tested: where the sun is, how far off the wall is, that a mug's rays make the curve they should, and
+  that a ray lights its own path evenly and nothing else. Pixels of the stage, its draft and the saved
+  picture are compared with the traced light of the swan.
 
 **A stroke is split wherever it changes its direction of bend.**
-- Proved: the smoothed lines run from one end of the stroke to the other, with no gap. Given which way
-  each step of a line bends, the pieces cover it with no gap or overlap, and no piece holds both a left
-  turn and a right turn.
+- Proved: unless a stroke is only a tap, its smoothed lines run from one end of it to the other, with
+  no gap. Given which way each step of a line bends, the pieces cover it with no gap or overlap, and no
+  piece holds both a left turn and a right turn.
 - Proved: each piece becomes exactly one arc, which joins its two ends, or is a spark if they're less
   than a unit apart. The arc bends the piece's way, provided that those ends are in the vault.
 - Tested: that smoothing keeps a stroke's shape and stays in the vault, finding its corners, and that
