@@ -201,6 +201,17 @@ test "a menu that opens in the middle of a stroke drops it" {
   expect tab.has_text(css(".hint"), "Draw a curve here")
 }
 
+// A phone asks for a menu when a finger has been still for half a second.
+test "a finger that rests before it moves still draws its stroke" {
+  tab = arrive()
+  (from, to) = (on_stage(tab, point(0, 0)), on_stage(tab, point(100, 0)))
+  tab.finger_down(css(stage), from.x, from.y)
+  tab.fire_event(css(stage), "contextmenu")
+  tab.finger_move(css(stage), to.x, to.y)
+  tab.finger_up()
+  expect tally(tab) == ["1", "1"]
+}
+
 test "nothing that a visitor does at random breaks the page" {
   set_time_limit(2m)
   tab = arrive()
