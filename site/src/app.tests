@@ -193,12 +193,13 @@ test "the page fits a phone either way up, and drawing lands where it should" {
   expect glow_at(tab, point(100, -100)) > 200
 }
 
-// The menu takes the release of the button, so the stroke would otherwise never end.
-test "a menu that opens in the middle of a stroke drops it" {
+test "a stroke that's asked for a menu goes on, and ends with its button's release" {
   tab = arrive()
   drag(tab, smile)
   tab.fire_event(css(stage), "contextmenu")
-  expect tab.has_text(css(".hint"), "Draw a curve here")
+  expect mark_at(tab, smile_middle).a > 100 and tally(tab) == ["0", "0"]
+  tab.pointer_up()
+  expect tally(tab) == ["1", "1"]
 }
 
 // A phone asks for a menu when a finger has been still for half a second.

@@ -66,4 +66,9 @@ pub fn lose(event: PointerEvent) {
   if event.id == @pointer_id { give_up() }
 }
 
+// A menu would take the pointer's release, and a phone asks for one whenever a finger rests.
+pub fn hold_off_menu(event: PointerEvent) {
+  if @gesture is not :idle { event.prevent_default() }
+}
+
 pub fn give_up() { @gesture = :idle }

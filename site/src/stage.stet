@@ -68,7 +68,7 @@ pub view Stage() {
     on.pointermove={hand.move(event)}
     on.pointerup={hand.lift(event)}
     on.pointercancel={hand.lose(event)}
-    on.contextmenu={hand.give_up()}
+    on.contextmenu={hand.hold_off_menu(event)}
   >
     <canvas id="stones" on.mount={@stones_canvas = element}></canvas>
     <canvas id="light" on.mount={@light_canvas = element}></canvas>
