@@ -51,6 +51,11 @@ test "a piece is marked only if no mirror for it would fit" (first: Spot, rest: 
   }
 }
 
+test "a piece is lit if its one mirror only just fits" {
+  drawn = Stroke.through([point(46, 444), point(54, 414), point(56, 383)])
+  expect pieces_of(drawn).map(piece => piece.mirror.fits) == [true]
+}
+
 test "every step of a mirror that fits is a facet" (first: Spot, rest: List<Spot>) {
   for piece in pieces_of(scribble(first, rest[..min(rest.size, 3)])) {
     if piece.mirror.fits {
