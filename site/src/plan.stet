@@ -4,6 +4,7 @@ import ./caustic { Family }
 import ./crowding { Crowding }
 import ./mirror { Mirror }
 import ./plane { Point }
+import ./vault
 
 pub data Piece { arc: Arc, mirror: Mirror }
 
@@ -14,11 +15,22 @@ data Choice { is_reversed: Bool, slack: F64, fits: Bool, cost: F64 }
 const outline_steps = 24
 const choices_each_way = 12
 
+// The arc's nearest mirror is inside the wall, for light in one direction or the other. Any other
+// mirror lies further back along the same rays, so if neither of those fits, none does.
+spec fn has_room(arc: Arc) -> Bool {
+  (forward, backward) = (Family(arc, facets_for(arc)), Family(arc.reversed(), facets_for(arc)))
+  forward.mirror(forward.slacks().0).all(corner => vault.holds(corner))
+    or backward.mirror(backward.slacks().0).reversed().all(corner => vault.holds(corner))
+}
+
 // Each chain is the arcs of one stroke. A stroke's mirrors depend only on it and the strokes before
 // it, so drawing another never moves them.
 pub fn plan(chains: [List<Arc>]) -> List<Piece> {
   // Each arc gets exactly one mirror, even if that doesn't fit.
   claim identical(result.map(piece => piece.arc), chains.flat_map(chain => chain))
+
+  // No piece is left dark while there's room for its mirror.
+  claim every piece in result { piece.mirror.fits or not has_room(piece.arc) }
 
   var pieces = List<Piece>(), floor = Crowding()
   for chain in chains { pieces.append(plan_chain(chain, edit floor)) }
@@ -28,6 +40,7 @@ pub fn plan(chains: [List<Arc>]) -> List<Piece> {
 
 fn plan_chain(chain: [Arc], edit floor: Crowding) -> List<Piece> {
   claim identical(result.map(piece => piece.arc), chain)
+  claim every piece in result { piece.mirror.fits or not has_room(piece.arc) }
 
   for arc in chain {
     for place in arc.points(6) { floor.reserve(place, 110.0, 12.0) }
@@ -53,6 +66,8 @@ pub fn noon_light(pieces: [Piece]) -> F64 {
 }
 
 fn place_mirror(arc: Arc, edit floor: Crowding) -> Mirror {
+  claim result.fits or not has_room(arc)
+
   options = choices(arc, false, floor) + choices(arc, true, floor)
   best = options.min_by(choice => (not choice.fits, choice.cost))
     else panic("each direction offers a choice")

@@ -1,3 +1,5 @@
+import math { tau }
+import random
 import ./plane { distance, point }
 import ./shapes { round, scribble, wave }
 import ./stroke { Spot, Stroke }
@@ -48,6 +50,42 @@ test "a piece is marked only if no mirror for it would fit" (first: Spot, rest: 
   for piece in pieces_of(scribble(first, rest[..min(rest.size, 3)])) {
     if piece.mirror.fits { continue }
     expect not has_roomy_mirror(piece.arc) and not has_roomy_mirror(piece.arc.reversed())
+  }
+}
+
+// The furthest that the arc's nearest mirror reaches from the middle. This finds that mirror by
+// halving, and keeps a hair further back than the 50 units that README.md asks for.
+fn least_reach(arc: Arc) -> F64 {
+  (family, places) = (Family(arc, 60), arc.points(60))
+  var too_near = -2000.0, clear = 2000.0
+  for _ in 0..40 {
+    slack = (too_near + clear) / 2.0
+    line = family.mirror(slack)
+    throws = List.filled_by(61, i => (places[i] - line[i]).dot(arc.tangent(F64(i) / 60.0)))
+    if throws.all(throw => throw > 50.1) { clear = slack } else { too_near = slack }
+  }
+
+  family.mirror(clear).map(corner => corner.length()).max() else panic("a mirror has corners")
+}
+
+test "an arc that's slid to the wall is lit for as long as a mirror fits" (seed: u64) {
+  var chance = random.new(seed)
+  for _ in 0..10 {
+    outward = plane.rotated(point(1, 0), chance.float() * tau)
+    half = plane.rotated(point(5.0 + chance.float() * 60.0, 0), chance.float() * tau)
+    (lead, trail) = (chance.float() * 0.45, chance.float() * 0.45)
+    var lit: Arc? = none, inside = 0.0, outside = 500.0 - half.length()
+    for _ in 0..12 {
+      middle = outward * (inside + outside) / 2.0
+      arc = Arc.between(middle - half, middle + half, lead, trail, true)
+      if min(least_reach(arc), least_reach(arc.reversed())) < 499.5 {
+        (lit, inside) = (arc, middle.length())
+      } else {
+        outside = middle.length()
+      }
+    }
+
+    expect plan([[lit else panic("there's room in the middle")]])[0].mirror.fits
   }
 }
 
