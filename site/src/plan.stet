@@ -9,7 +9,7 @@ import ./vault
 pub data Piece { arc: Arc, mirror: Mirror }
 
 // Light can run along an arc in either direction, and each direction has a family of mirrors.
-data Choice { is_reversed: Bool, slack: F64, fits: Bool, cost: F64 }
+data Choice { is_reversed: Bool, slack: F64, cost: F64 }
 
 // Choices are compared by rough outlines, and only the best is built in full.
 const outline_steps = 24
@@ -68,26 +68,51 @@ pub fn noon_light(pieces: [Piece]) -> F64 {
 fn place_mirror(arc: Arc, edit floor: Crowding) -> Mirror {
   claim result.fits or not has_room(arc)
 
-  options = choices(arc, false, floor) + choices(arc, true, floor)
-  best = options.min_by(choice => (not choice.fits, choice.cost))
-    else panic("each direction offers a choice")
+  best = choose(arc, floor)
   for place in line_of(arc, best, outline_steps) { floor.reserve(place, 36.0, 5.0) }
   Mirror(line_of(arc, best, facets_for(arc)), light_for(arc))
 }
 
-// If no mirror fits, the one choice is the nearest, and its cost is how far it reaches.
-fn choices(arc: Arc, is_reversed: Bool, floor: Crowding) -> List<Choice> {
-  family = Family(if is_reversed { arc.reversed() } else { arc }, outline_steps)
-  (least, most) = family.slacks()
-  if least > most {
-    reach = family.mirror(least).sum(place => place.length())
-    return [Choice { is_reversed, slack: least, fits: false, cost: reach }]
+// An outline can't tell whether a mirror only just fits, so that's always asked of the whole one.
+fn choose(arc: Arc, floor: Crowding) -> Choice {
+  claim fits(arc, result) or not has_room(arc)
+
+  roomy = roomy_choices(arc, false, floor) + roomy_choices(arc, true, floor)
+  if roomy.min_by(choice => choice.cost) is some(best) and fits(arc, best) { return best }
+
+  (forward, backward) = (nearest_choice(arc, false), nearest_choice(arc, true))
+  match (fits(arc, forward), fits(arc, backward)) {
+    (true, false) => forward
+    (false, true) => backward
+    else => if forward.cost <= backward.cost { forward } else { backward }
   }
+}
+
+fn fits(arc: Arc, choice: Choice) -> Bool {
+  line_of(arc, choice, facets_for(arc)).all(corner => vault.holds(corner))
+}
+
+// Mirrors whose outlines keep clear of the wall, from the nearest to the furthest.
+fn roomy_choices(arc: Arc, is_reversed: Bool, floor: Crowding) -> List<Choice> {
+  family = family_of(arc, is_reversed, outline_steps)
+  (least, most) = family.slacks()
+  if least > most { return [] }
 
   List.filled_by(choices_each_way, i => {
     slack = least + (most - least) * F64(i) / F64(choices_each_way - 1)
-    Choice { is_reversed, slack, fits: true, cost: cost_of(family.mirror(slack), floor) }
+    Choice { is_reversed, slack, cost: cost_of(family.mirror(slack), floor) }
   })
+}
+
+// This is the last resort, and its cost is how far it reaches.
+fn nearest_choice(arc: Arc, is_reversed: Bool) -> Choice {
+  family = family_of(arc, is_reversed, facets_for(arc))
+  (slack, _) = family.slacks()
+  Choice { is_reversed, slack, cost: family.mirror(slack).sum(place => place.length()) }
+}
+
+fn family_of(arc: Arc, is_reversed: Bool, steps: Size) -> Family {
+  Family(if is_reversed { arc.reversed() } else { arc }, steps)
 }
 
 // A good mirror is short, and keeps away from the drawing and the other mirrors.
@@ -97,8 +122,8 @@ fn cost_of(outline: [Point], floor: Crowding) -> F64 {
 
 // A mirror's line runs in the same order as its arc, whichever way the light does.
 fn line_of(arc: Arc, choice: Choice, steps: Size) -> List<Point> {
-  if not choice.is_reversed { return Family(arc, steps).mirror(choice.slack) }
-  Family(arc.reversed(), steps).mirror(choice.slack).reversed()
+  line = family_of(arc, choice.is_reversed, steps).mirror(choice.slack)
+  if choice.is_reversed { line.reversed() } else { line }
 }
 
 // Each facet sends one ray, and a wider fan needs more of them.
