@@ -39,6 +39,10 @@ test "a circle is cut into short arcs that all bend one way" {
   expect arcs.all(arc => distance(arc.at(0.5), point(20, 30)).is_near(120.0, 1.5))
 }
 
+test "a small loop to the left has no arc that bends right" {
+  expect arcs_of(round(point(3, 7), 12, 360, 0)).all(arc => arc.turn() < 0.0)
+}
+
 test "a ruled line gets a slight bow" {
   [arc] = arcs_of(Stroke.through([point(0, 0), point(160, 0)]))[..] else panic("it was cut")
   expect arc.at(0.5).y.abs().is_near(2.0, 0.01)
