@@ -43,6 +43,19 @@ test "a small loop to the left has no arc that bends right" {
   expect arcs_of(round(point(3, 7), 12, 360, 0)).all(arc => arc.turn() < 0.0)
 }
 
+// This goes from the hand to the arcs, so it covers the smoothing that the claims leave out.
+test "a curve of any size that bends only one way gets arcs that bend that way" (seed: u64) {
+  var chance = random.new(seed)
+  for radius in [8.0, 12.0, 16.0, 24.0, 48.0, 96.0, 192.0] {
+    center = point(chance.float(), chance.float())
+    (from, sweep) = (chance.float() * 360.0, 120.0 + chance.float() * 240.0)
+    for side in [1.0, -1.0] {
+      drawn = round(center, radius * (1.0 + chance.float()), from, from + side * sweep)
+      expect arcs_of(drawn).all(arc => arc.turn().sign() == side)
+    }
+  }
+}
+
 test "a ruled line gets a slight bow" {
   [arc] = arcs_of(Stroke.through([point(0, 0), point(160, 0)]))[..] else panic("it was cut")
   expect arc.at(0.5).y.abs().is_near(2.0, 0.01)
