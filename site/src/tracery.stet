@@ -31,10 +31,14 @@ pub fn arcs_of(drawn: Stroke) -> List<Arc> {
 }
 
 fn arcs_along(line: [Point]) -> List<Arc> {
-  // Each span becomes exactly one arc, which bends its way. A straight one bows to the right.
+  // Each span becomes exactly one arc, which bends its way. A straight one bows as its line leans.
   claim result.size == spans_of(line).size
   claim every i, span in spans_of(line) {
-    result[i].joins(line[span.from], line[span.to], span.bend != :left)
+    result[i].joins(
+      line[span.from],
+      line[span.to],
+      span.bend == :right or (span.bend == :straight and not leans_left(line)),
+    )
   }
 
   spans_of(line).map(span => arc_over(line, span))
@@ -85,13 +89,23 @@ fn bends_of(turns: [F64]) -> List<Bend> {
 }
 
 fn arc_over(line: [Point], span: Span) -> Arc {
-  claim result.joins(line[span.from], line[span.to], span.bend != :left)
+  claim result.joins(line[span.from], line[span.to], bows_right(line, span.bend))
 
   chord = line[span.to] - line[span.from]
-  side = if span.bend == :left { -1.0 } else { 1.0 }
+  side = if bows_right(line, span.bend) { 1.0 } else { -1.0 }
   lead = side * angle_between(heading(line, span.from), chord)
   trail = side * angle_between(chord, heading(line, span.to))
   Arc.between(line[span.from], line[span.to], lead, trail, side > 0.0)
+}
+
+fn bows_right(line: [Point], bend: Bend) -> Bool {
+  if bend == :straight { not leans_left(line) } else { bend == :right }
+}
+
+// Smoothing can flatten a short piece of a tight curve until it counts as straight, but it still
+// leans the way that it was drawn. The margin is for rounding, so that a ruled line doesn't lean.
+fn leans_left(line: [Point]) -> Bool {
+  heading(line, 0).cross(heading(line, line.size - 1)) < -1e-9
 }
 
 fn is_simple(line: [Point], turns: [F64], span: Span) -> Bool {

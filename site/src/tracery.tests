@@ -61,6 +61,11 @@ test "a ruled line gets a slight bow" {
   expect arc.at(0.5).y.abs().is_near(2.0, 0.01)
 }
 
+test "a ruled line bows to the right, whichever way it runs" {
+  end = plane.rotated(point(330, 0), F64(each(0..24)) * 0.27)
+  expect arcs_of(Stroke.through([point(7, 3), end])).all(arc => arc.turn() > 0.0)
+}
+
 test "a tap is one tiny arc" {
   expect arcs_of(Stroke(point(40, 50))) == [Arc.dot(point(40, 50))]
 }
@@ -87,8 +92,9 @@ test "a wave of 12° is cut, and one of 2° is only a wobble" {
 
 fn expect_arcs_bend_with_spans(drawn: Stroke) {
   for line in smoothing.smooth_lines(drawn.places()) {
-    expect arcs_along(line).map(arc => arc.turn() < 0.0)
-      == spans_of(line).map(span => span.bend == :left)
+    leans_to_left = turns_of(line).sum() < -1e-9
+    expect arcs_along(line).map(arc => arc.turn() < 0.0) == spans_of(line)
+      .map(span => span.bend == :left or (span.bend == :straight and leans_to_left))
   }
 }
 
