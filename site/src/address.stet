@@ -32,9 +32,16 @@ task write {
 pub action copy_link() {
   skip if running
 
-  if await Clipboard.write(window.location.href) {
+  if await write_link(@code) {
     toasts.show("Copied a link to this drawing.", kind: :success)
   } else {
     toasts.show("This browser wouldn’t copy it. The address bar has the same link.", kind: :warning)
   }
+}
+
+fn write_link(fragment: Str) -> Bool {
+  // What's copied holds this drawing, whatever the address bar has.
+  claim before Clipboard.write(text) { text.ends_with("#" + fragment) }
+
+  await Clipboard.write(window.location.href)
 }
