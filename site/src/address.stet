@@ -40,8 +40,9 @@ pub action copy_link() {
 }
 
 fn write_link(fragment: Str) -> Bool {
-  // What's copied holds this drawing, whatever the address bar has.
+  // What's copied holds this drawing. After many quick changes, the address bar may not yet.
   claim before Clipboard.write(text) { text.ends_with("#" + fragment) }
 
-  await Clipboard.write(window.location.href)
+  (page, _) = window.location.href.cut('#')
+  await Clipboard.write(page + ("#" + fragment))
 }
