@@ -39,6 +39,8 @@ fn color_at(photo: Photo, place: Point) -> TestColor {
   photo.color_at(pixel.x.floor().to_int_clamped(), pixel.y.floor().to_int_clamped())
 }
 
+fn place_of(x: Int, y: Int) -> Point { ((point(F64(x), F64(y)) + 0.5) / 1400.0 - 0.5) * 1170.0 }
+
 // The red of the four cells that a pixel of the picture lies between.
 fn reds_round(traced: [u8], place: Point) -> List<Int> {
   cell = (place + 500.0) * 0.9 - 0.5
@@ -58,13 +60,36 @@ test "all over the floor, the picture shows the light that's traced for its hour
   (photo, traced) = (Photo(saved(tab)), traced_swan(time))
   for y in 0..1400 by 2 {
     for x in 0..1400 by 2 {
-      place = ((point(F64(x), F64(y)) + 0.5) / 1400.0 - 0.5) * 1170.0
+      place = place_of(x, y)
       if place.length() > 497.0 { continue }
       (red, near) = (photo.color_at(x, y).r, reds_round(traced, place))
       expect near.any(light => red >= light - 1)
         and near.any(light => red <= light + reddest_stone + 1)
     }
   }
+}
+
+// The test above hides the mirrors. A sunbeam is drawn for the last 70 units of its way to one.
+test "showing the mirrors adds nothing to the picture but them and their sunbeams" {
+  set_time_limit(2m)
+  tab = arrive()
+  draw(tab, smile)
+  shown = Photo(saved(tab))
+  tab.click("Show mirrors")
+  hidden = Photo(saved(tab))
+  line = plan([tracery.arcs_of(Stroke.through(smile))])[0].mirror.line
+  expect smile.all(place => plane.distance_to_line(place, line) > 80.0)
+
+  var changed = 0
+  for y in 0..1400 by 2 {
+    for x in 0..1400 by 2 {
+      if shown.color_at(x, y) == hidden.color_at(x, y) { continue }
+      expect plane.distance_to_line(place_of(x, y), line) < 73.0
+      changed += 1
+    }
+  }
+
+  expect changed > 0
 }
 
 test "the picture marks an arc whose mirror can't fit, whether or not it shows the mirrors" {
