@@ -18,6 +18,24 @@ It's written in Stet, whose pages are experimental. It has been tried only in Ch
     stet test           # runs the tests, and needs Chromium
     stet release        # writes the site to site/dist
 
+## Questions for the owner
+
+1. **May light pass through other mirrors?** It does, since each is said to hang at its own height. On
+   one level, 63% to 80% of each example's noon rays would be shaded or stopped short of their arcs. To
+   make mirrors solid, the planner would have to keep them out of one another's light, and mark more.
+2. **How small a bend has to be cut?** Smoothing can lose the changes of bend in a wave that repeats in
+   40 units or less, which is about 27 pixels on a laptop. Yet where a pixel is 3 units, a mouse's steps
+   can cut a ruled line into 25 arcs in place of 4. Less smoothing helps the first and worsens the second.
+3. **Should a stroke ever be thrown away?** One that would pass 200 arcs is refused whole, with a notice,
+   and one that the browser interrupts is dropped without. The page could keep as much as it can.
+4. **Should the keyboard be able to draw?** It can do everything else. Arrow keys could steer the chalk.
+5. **Is the room that a mirror needs right?** A piece is marked if its mirror can't stand 50 units back,
+   even where a nearer one would fit. A spark always faces one way, so a tap is marked on a tenth of the
+   floor, near the wall. A mirror that light only skims may lie within a unit of its own arc.
+6. **Does a small drawing need thousands of rays?** An arc gets 120 to 840, so a lone one has hundreds.
+7. **Should a link that's been cut short be refused?** About one such link in four opens as part of the
+   drawing, with no warning. A check digit would catch that, but not in the links that are already out.
+
 ## Its rules
 
 **All the light comes from rays that obey equal-angle reflection.**
@@ -32,7 +50,8 @@ It's written in Stet, whose pages are experimental. It has been tried only in Ch
   takes a shortcut that needs each mirror to be hollow, which is only tested too.
 - Tested: where the sun is, how far off the wall is, that a mug's rays make the curve they should, and
   that a ray lights its own path evenly and nothing else. Pixels of the stage, its draft and the saved
-  picture are compared with the traced light of the swan.
+  picture are compared with the traced light of the swan. Showing the mirrors changes a saved picture
+  only near them.
 
 **A stroke is split wherever it changes its direction of bend.**
 - Proved: unless a stroke is only a tap, its smoothed lines run from one end of it to the other, with
@@ -42,7 +61,8 @@ It's written in Stet, whose pages are experimental. It has been tried only in Ch
   than a unit apart. The arc bends the piece's way, provided that those ends are in the vault.
 - Tested: that smoothing keeps a stroke's shape and stays in the vault, finding its corners, and that
   an arc stays near its piece. So is finding which way each step bends: however a line shakes, it's
-  cut for every bend of 4° and for no smaller one.
+  cut for every bend of 4° and for no smaller one. That's the smoothed line, and not the stroke. From
+  stroke to arcs, it's tested that part of a circle, of radius 8 or more, gets arcs that bend its way.
 
 **Each piece gets exactly one mirror.**
 - Proved: a drawing's arcs are always those of its strokes, and the plan has every arc once, in order,
@@ -53,6 +73,8 @@ It's written in Stet, whose pages are experimental. It has been tried only in Ch
 **Pieces whose mirrors can't fit in the vault are marked.**
 - Proved: a mirror counts as fitting exactly when all of its corners are inside the wall, and tracing
   one that doesn't fit gives no rays.
+- Proved: a piece gets a mirror that fits whenever its nearest one does, for light in either direction.
+  Working out that nearest mirror is only tested, by sliding arcs to the edge of where theirs fit.
 - Proved: once the mirrors are up, the code that paints the pieces marks each one that doesn't fit,
   whether or not mirrors are shown. It never marks another. This relies on Stet's experimental model
   of a page, and doesn't say which pieces that code is given or what a mark looks like.
@@ -63,8 +85,10 @@ It's written in Stet, whose pages are experimental. It has been tried only in Ch
 on the stage and in a saved picture. That picture is the same to the byte once the sun has returned.
 
 It's also proved that a drawing never has more than 200 arcs, that it refuses a stroke only if that
-would take it past them, and that it's then unchanged. Links, Undo, gestures, brightness, the other
-figures below and the rest of the painting are only tested. The limit of 600 points is checked at run
+would take it past them, and that it's then unchanged. A copied link is proved to end with the
+code that it's given. That this is the drawing's code is only tested, as are the rest of links, Undo,
+gestures, brightness, the other figures below and the rest of the painting. That the browser's menu
+stays shut during a gesture has been checked only by hand. The limit of 600 points is checked at run
 time. No proof covers a call that panics or never ends.
 
 ## What was decided where the brief is silent
@@ -79,10 +103,14 @@ time. No proof covers a call that panics or never ends.
   the same way add up, even with a wobble between them.
 - Besides its changes of bend, a stroke is cut at its corners, and wherever an arc would turn more than
   about 50°, run past 170 units or stray from the stroke. No one mirror could light a whole circle.
-- A straight line gets a bow of about two units, since rays can't crowd along one that has none.
+- A straight line gets a bow of about two units, since rays can't crowd along one that has none. It
+  bows the way that it leans, or to the right if it's dead straight.
 - A mirror has to stand at least 50 units back along its rays from the place that they light, give or
   take a tenth.
 - A stroke holds 600 points, and the vault 200 arcs. The page says so at either limit.
+- The browser's menu doesn't open during a stroke or a drag of the sun, so a finger may rest.
+- After some 50 quick changes, as when Ctrl+Z is held, the address lags by up to half a second, and a
+  reload then shows the drawing as it was. A copied link doesn't lag.
 - Drawing needs a pointer. Everything else, including the examples, works from the keyboard.
 
 ## The code

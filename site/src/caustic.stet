@@ -13,7 +13,8 @@ import ./arc { Arc }
 import ./plane { Point, distance }
 import ./vault
 
-// Any nearer than this, and a mirror would stand on its own arc.
+// A mirror stands at least this far back along its rays. One that light only skims can still run
+// close beside its arc.
 pub const least_throw = 50.0
 
 // `slacks` looks at only some points of a mirror, so it leaves this much room for those between.
@@ -40,7 +41,7 @@ pub fn Family.mirror(self, slack: F64) -> List<Point> {
   @grazes.map(graze => graze.place - graze.tangent * graze.throw(slack))
 }
 
-// The slack of the nearest mirror that keeps clear of the arc, and of the furthest that keeps
+// The slack of the nearest mirror that stands far enough back, and of the furthest that keeps
 // inside the wall. If the first is the greater, no mirror does both.
 pub fn Family.slacks(self) -> (F64, F64) {
   var least = -F64.infinity(), most = F64.infinity()
