@@ -6,6 +6,8 @@ painted: it appears because thousands of traced rays crowd together there.
 
 - **Draw** on the floor with a mouse, a pen or a finger. A tap makes a spark. Ctrl+Z undoes a stroke,
   and Escape drops one that's half drawn.
+- **Choose Glow or Crisp** for the next stroke. Crisp suits writing. "Make all crisp" and "Make all
+  glow" convert the whole drawing, as one step of Undo.
 - **Drag the sun** round its track, or use the slider, and the drawing melts. The mirrors are shaped
   for noon, so it comes back then. Starting a stroke returns the sun to noon.
 - **Follow one ray** shows where the strokes were cut, and the path and angles of any ray.
@@ -18,23 +20,36 @@ It's written in Stet, whose pages are experimental. It has been tried only in Ch
     stet test           # runs the tests, and needs Chromium
     stet release        # writes the site to site/dist
 
-## Questions for the owner
+## Crisp strokes
 
-1. **May light pass through other mirrors?** It does, since each is said to hang at its own height. On
-   one level, 63% to 80% of each example's noon rays would be shaded or stopped short of their arcs. To
-   make mirrors solid, the planner would have to keep them out of one another's light, and mark more.
-2. **How small a bend has to be cut?** Smoothing can lose the changes of bend in a wave that repeats in
-   40 units or less, which is about 27 pixels on a laptop. Yet where a pixel is 3 units, a mouse's steps
-   can cut a ruled line into 25 arcs in place of 4. Less smoothing helps the first and worsens the second.
-3. **Should a stroke ever be thrown away?** One that would pass 200 arcs is refused whole, with a notice,
-   and one that the browser interrupts is dropped without. The page could keep as much as it can.
-4. **Should the keyboard be able to draw?** It can do everything else. Arrow keys could steer the chalk.
-5. **Is the room that a mirror needs right?** A piece is marked if its mirror can't stand 50 units back,
-   even where a nearer one would fit. A spark always faces one way, so a tap is marked on a tenth of the
-   floor, near the wall. A mirror that light only skims may lie within a unit of its own arc.
-6. **Does a small drawing need thousands of rays?** An arc gets 120 to 840, so a lone one has hundreds.
-7. **Should a link that's been cut short be refused?** About one such link in four opens as part of the
-   drawing, with no warning. A check digit would catch that, but not in the links that are already out.
+A glowing stroke's light flares from its mirrors to the wall. A crisp stroke's keeps to its line, by
+optics alone.
+
+- It's cut into the same arcs as a glowing one, each with one mirror, under the same limits.
+- Its mirror is 8 units back along its rays at the nearest. Light can run either way along an arc, and
+  if both mirrors fit, the one that's nearer on average is used. The piece is marked only if neither fits.
+- Each crisp mirror that fits has one screen: a straight black plate across its light, within 4 units
+  past the end of the arc. It catches every noon ray that comes straight from the mirror, with at most
+  2 units to spare on each side. The wall cuts it short, and it never causes a mark.
+- A ray that meets its own mirror's screen ends there, on either face and after any bounce. Other
+  mirrors' light passes it, and it casts no shadow on its mirror.
+- Neither the sun nor another stroke moves a screen. Light that misses it goes on, so the drawing melts.
+- Undo, Redo, a reload and a link keep each stroke's kind. Links from before crisp strokes open as all
+  Glow, and a drawing with no crisp stroke is lit exactly as it was then.
+
+## Its limits
+
+- Light passes through other mirrors, since each is said to hang at its own height.
+- Smoothing may lose ripples of 40 units or less. Where a pixel is 3 units, a mouse's steps can still
+  cut a ruled line into 25 arcs in place of 4.
+- A stroke that would pass 200 arcs is dropped whole, with a notice. One that the browser interrupts is
+  dropped without.
+- Drawing needs a pointer. Everything else, including the examples, works from the keyboard.
+- A glowing piece is marked if its mirror can't stand 50 units back, even where a nearer one would fit.
+  So a glowing tap is marked on a tenth of the floor, near the wall. A mirror that light only skims may
+  lie within a unit of its own arc.
+- An arc gets 120 to 840 rays, so a lone one has only hundreds.
+- A link that's been cut short may open as part of the drawing, with no warning.
 
 ## Its rules
 
@@ -105,13 +120,12 @@ time. No proof covers a call that panics or never ends.
   about 50°, run past 170 units or stray from the stroke. No one mirror could light a whole circle.
 - A straight line gets a bow of about two units, since rays can't crowd along one that has none. It
   bows the way that it leans, or to the right if it's dead straight.
-- A mirror has to stand at least 50 units back along its rays from the place that they light, give or
-  take a tenth.
+- A glowing mirror has to stand at least 50 units back along its rays from the place that they light,
+  give or take a tenth.
 - A stroke holds 600 points, and the vault 200 arcs. The page says so at either limit.
 - The browser's menu doesn't open during a stroke or a drag of the sun, so a finger may rest.
 - After some 50 quick changes, as when Ctrl+Z is held, the address lags by up to half a second, and a
   reload then shows the drawing as it was. A copied link doesn't lag.
-- Drawing needs a pointer. Everything else, including the examples, works from the keyboard.
 
 ## The code
 
