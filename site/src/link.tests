@@ -1,6 +1,8 @@
+import crc
 import ./plan { plan }
 import ./plane { point }
 import ./shapes { scribble }
+import ./visitor { traced_light }
 
 test "a link is short and plain" {
   whole = Drawing.of([Stroke.through([point(0, 0), point(12, -468)]), Stroke(point(-1, 1))])
@@ -27,4 +29,15 @@ test "a forged link still gives sound mirrors" (steps: List<(u8, u8)>) {
   spots = steps.map(((x, y)) => Spot { x: Int(x % 5), y: Int(y % 3) })
   whole = decode(spots.map(spot_text).join("")) else panic("it was refused")
   for piece in plan(whole.chains) { expect piece.mirror.fits }
+}
+
+// A wave, a corner, a tap and a stroke that has no room for its mirror.
+const old_link = "98fkcce0fkfkioh8m0fk-akakakdodsdo-fkp0-e20cfk08h60c"
+
+// The sums were taken from the page as it was before it had crisp strokes. Each covers every cell.
+test "an old link has the same light as it always had" {
+  (time, sum) = each((540, 996095219), (720, 1218539854), (900, 3965203375))
+  whole = decode(old_link) else panic("it was refused")
+  expect Int(crc.crc32(0, traced_light(plan(whole.chains), time))) == sum
+  expect encode(whole) == old_link
 }
