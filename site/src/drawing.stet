@@ -1,18 +1,18 @@
 // All that has been drawn on the floor.
-import ./arc { Arc }
 import ./plane
 import ./stroke { Stroke }
-import ./tracery
+import ./tracery { Chain }
 
 // With more mirrors than this, the floor is all glare and the page is slow.
 pub const most_arcs = 200
 
 // `chains` has the arcs of each stroke. The claims here give the limit as README.md does, so that
 // they don't follow a slip in `most_arcs`.
-pub type Drawing { pub readonly strokes: List<Stroke>, pub readonly chains: List<List<Arc>> }
+pub type Drawing { pub readonly strokes: List<Stroke>, pub readonly chains: List<Chain> }
   claim @chains.size == @strokes.size
-  claim every i, drawn in @strokes { identical(@chains[i], tracery.arcs_of(drawn)) }
-  claim @chains.sum(chain => chain.size) <= 200
+  claim every i, drawn in @strokes { identical(@chains[i].arcs, tracery.arcs_of(drawn)) }
+  claim every i, drawn in @strokes { @chains[i].kind == drawn.kind }
+  claim @chains.sum(chain => chain.arcs.size) <= 200
 
 pub fn Drawing.new() -> Drawing { Drawing { strokes: [], chains: [] } }
 
@@ -30,17 +30,17 @@ pub fn Drawing.of(strokes: [Stroke]) -> Drawing? {
 
 pub fn Drawing.is_empty(self) -> Bool { @strokes.is_empty() }
 
-pub fn Drawing.arc_count(self) -> Int { @chains.sum(chain => chain.size) }
+pub fn Drawing.arc_count(self) -> Int { @chains.sum(chain => chain.arcs.size) }
 
 // Returns false if the stroke would need too many mirrors.
 pub fn Drawing.add(edit self, drawn: Stroke) -> Bool {
   claim if result { @strokes == old @strokes + [drawn] } else { identical(self, old self) }
-  claim result == (old @chains.sum(chain => chain.size) + tracery.arcs_of(drawn).size <= 200)
+  claim result == (old @chains.sum(chain => chain.arcs.size) + tracery.arcs_of(drawn).size <= 200)
 
-  arcs = tracery.arcs_of(drawn)
-  if @arc_count() + arcs.size > most_arcs { return false }
+  added = tracery.chain_of(drawn)
+  if @arc_count() + added.arcs.size > most_arcs { return false }
   @strokes.push(drawn)
-  @chains.push(arcs)
+  @chains.push(added)
   true
 }
 

@@ -4,7 +4,7 @@ import ./plane { point, rotated }
 import ./rays { ray_from }
 import ./shapes { round }
 import ./sun
-import ./tracery { arcs_of }
+import ./tracery { Chain, chain_of }
 
 test "a ray leaves the same light for its length in any direction, on any size of film" {
   size = each(100, 250)
@@ -23,7 +23,7 @@ test "a ray lights its own path evenly, and nothing else" {
 
 fn ring_lit_at(time: sun.Time) -> Film {
   var film = Film(500)
-  for piece in plan([arcs_of(round(point(0, 0), 150, 0, 360))]) {
+  for piece in plan([chain_of(round(point(0, 0), 150, 0, 360))]) {
     for ray in rays.trace(piece.mirror, sun.light_at(time)) { film.expose(ray) }
   }
 
@@ -61,7 +61,10 @@ test "a busy drawing gets a lower exposure, and a lone spark no more than a spar
 fn peak_of(length: F64, lead: F64) -> F64 {
   arc = Arc.between(point(0, length / 2.0), point(0, -length / 2.0), lead, lead, true)
   var film = Film(900)
-  for ray in rays.trace(plan([[arc]])[0].mirror, sun.light_at(sun.noon)) { film.expose(ray) }
+  for ray in rays.trace(plan([Chain { arcs: [arc] }])[0].mirror, sun.light_at(sun.noon)) {
+    film.expose(ray)
+  }
+
   List.filled_by(9, i => film.light_at(arc.at(0.5) + point(F64(i - 4), 0))).max() else 0.0
 }
 

@@ -1,5 +1,4 @@
 import test_tabs { BrowserTab, css }
-import ./arc { Arc }
 import ./plan { plan }
 import ./plane { point }
 import ./stroke { Stroke }
@@ -13,7 +12,7 @@ fn story(tab: BrowserTab) -> Text { tab.texts(css(".story")).join("") }
 test "hiding the mirrors leaves their light" {
   tab = arrive()
   draw(tab, smile)
-  on_mirror = plan([tracery.arcs_of(Stroke.through(smile))])[0].mirror.line[200]
+  on_mirror = plan([tracery.chain_of(Stroke.through(smile))])[0].mirror.line[200]
   expect [-1.0, 0.0, 1.0].any(y => mark_at(tab, on_mirror + point(0, y)).b > 120)
   tab.click("Show mirrors")
   expect mark_at(tab, on_mirror).a == 0 and glow_at(tab, smile_middle) > 220
@@ -41,7 +40,7 @@ test "pointing at an arc follows its ray, which misses once the sun moves" {
   }
 
   // It comes straight down to its mirror, from the wall.
-  pieces = plan([[Arc.dot(point(0, -200))], tracery.arcs_of(Stroke.through(smile))])
+  pieces = plan([tracery.chain_of(Stroke(point(0, -200))), tracery.chain_of(Stroke.through(smile))])
   bounce = probe.at_stop(pieces, 22, 720)?.path.first()?.bounce else panic("it has no ray")
   expect [-1.0, 0.0, 1.0].any(x => mark_at(tab, bounce.at + point(x, -150)).a > 150)
 
@@ -65,7 +64,7 @@ test "the followed ray stays in the drawing as that shrinks" {
 test "a mirror that can't fit isn't drawn in silver" {
   tab = arrive()
   draw(tab, along_wall)
-  line = plan([tracery.arcs_of(Stroke.through(along_wall))])[0].mirror.line
+  line = plan([tracery.chain_of(Stroke.through(along_wall))])[0].mirror.line
   colors = List.filled_by(8, i => mark_at(tab, line[i * line.size / 8]))
   expect colors.any(color => color.a > 0) and colors.all(color => color.r >= color.b)
 }

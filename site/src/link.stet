@@ -1,14 +1,14 @@
 // Writes a drawing as text for an address, and reads it back.
 //
-// Each coordinate is two digits in base 32, and a dash comes between one stroke and the next.
+// Each coordinate is two digits in base 32, and a dash comes between one stroke and the next. A
+// crisp stroke begins with an x, so links from before there were any read as all glow.
 import ./drawing { Drawing }
-import ./stroke { Coordinate, Spot, Stroke }
+import ./stroke { Coordinate, Kind, Spot, Stroke }
 
 const digits = "0123456789abcdefghijklmnopqrstuv"
+const crisp_sign = "x"
 
-pub fn encode(whole: Drawing) -> Text {
-  whole.strokes.map(drawn => drawn.spots.map(spot_text).join("")).join("-")
-}
+pub fn encode(whole: Drawing) -> Text { whole.strokes.map(stroke_text).join("-") }
 
 // Returns none for a link that's damaged, or that holds more than the vault can.
 pub fn decode(text: Str) -> Drawing? {
@@ -21,13 +21,20 @@ pub fn decode(text: Str) -> Drawing? {
   whole
 }
 
+fn stroke_text(drawn: Stroke) -> Text {
+  sign = if drawn.kind == :crisp { crisp_sign } else { "" }
+  sign + drawn.spots.map(spot_text).join("")
+}
+
 fn spot_text(spot: Spot) -> Text { coordinate_text(spot.x) + coordinate_text(spot.y) }
 
 fn coordinate_text(coordinate: Coordinate) -> Text {
   "{Char(digits[(coordinate + 500) / 32])}{Char(digits[(coordinate + 500) % 32])}"
 }
 
-fn read_stroke(bytes: [u8]) -> Stroke? {
+fn read_stroke(text: [u8]) -> Stroke? {
+  kind: Kind = if text.starts_with(crisp_sign) { :crisp } else { :glow }
+  bytes = text.strip_prefix(crisp_sign) else text
   if bytes.size % 4 != 0 or not (1 <= bytes.size / 4 <= stroke.most_spots) { return none }
   var spots = List<Spot>()
   for code in bytes.chunks(4) {
@@ -36,7 +43,7 @@ fn read_stroke(bytes: [u8]) -> Stroke? {
     spots.push(spot)
   }
 
-  Stroke { spots }
+  Stroke { spots, kind }
 }
 
 fn read_coordinate(code: [u8]) -> Coordinate? {

@@ -9,9 +9,17 @@ test "a link is short and plain" {
   expect whole.map(encode) == "fkfkg010-fjfl"
 }
 
-test "any drawing comes back from its link" (strokes: List<(Spot, Spot, Spot)>) {
+test "a crisp stroke begins with an x" {
+  whole = Drawing.of([Stroke(point(0, 0)), Stroke(point(-1, 1), kind: :crisp), Stroke(point(0, 0))])
+  expect whole.map(encode) == "fkfk-xfjfl-fkfk"
+}
+
+test "any drawing comes back from its link" (strokes: List<(Spot, Spot, Spot, Kind)>) {
   var whole = Drawing()
-  for (a, b, c) in strokes[..min(strokes.size, 4)] { _ = whole.add(scribble(a, [b, c])) }
+  for (a, b, c, kind) in strokes[..min(strokes.size, 4)] {
+    _ = whole.add(scribble(a, [b, c]).made(kind))
+  }
+
   expect decode(encode(whole)) == whole
 }
 
@@ -19,8 +27,14 @@ test "a damaged link is refused" {
   expect decode(each("fkf", "fkfk-", "-", "fkfz", "vvfk", "0000", "fké", "FKFK")) is none
 }
 
+test "so is one whose x is out of place" {
+  expect decode(each("x", "fkfk-x", "xxfkfk", "fkfkx", "fkfkxfkfk", "xfkf", "Xfkfk")) is none
+}
+
 test "a link can't hold more than a hand could draw" {
   expect decode("fkfk".repeat(600)) is not none and decode("fkfk".repeat(601)) is none
+  expect decode("x" + "fkfk".repeat(600)) is not none and decode("x" + "fkfk".repeat(601)) is none
+  expect decode("fkfk" + "-xfkfk".repeat(200)) is none
   expect decode("fkfk" + "-fkfk".repeat(200)) is none
 }
 
@@ -39,5 +53,5 @@ test "an old link has the same light as it always had" {
   (time, sum) = each((540, 996095219), (720, 1218539854), (900, 3965203375))
   whole = decode(old_link) else panic("it was refused")
   expect Int(crc.crc32(0, traced_light(plan(whole.chains), time))) == sum
-  expect encode(whole) == old_link
+  expect encode(whole) == old_link and whole.strokes.all(drawn => drawn.kind == :glow)
 }

@@ -1,5 +1,4 @@
 import test_tabs { BrowserTab, TestColor, wait }
-import ./arc { Arc }
 import ./photo { Photo }
 import ./plan { plan }
 import ./plane { Point }
@@ -77,7 +76,7 @@ test "showing the mirrors adds nothing to the picture but them and their sunbeam
   shown = Photo(saved(tab))
   tab.click("Show mirrors")
   hidden = Photo(saved(tab))
-  line = plan([tracery.arcs_of(Stroke.through(smile))])[0].mirror.line
+  line = plan([tracery.chain_of(Stroke.through(smile))])[0].mirror.line
   expect smile.all(place => plane.distance_to_line(place, line) > 80.0)
 
   var changed = 0
@@ -103,7 +102,7 @@ test "the picture marks an arc whose mirror can't fit, whether or not it shows t
   expect is_warning(color_at(photo, on_badge))
 
   // Light is never bluer than it's red, and silver is.
-  on_mirror = plan([tracery.arcs_of(Stroke.through(smile))])[0].mirror.line[200]
+  on_mirror = plan([tracery.chain_of(Stroke.through(smile))])[0].mirror.line[200]
   across = [-1.0, 0.0, 1.0].map(y => color_at(photo, on_mirror + point(0, y)))
   expect across.any(color => color.b > color.r + 20) == shows_mirrors
 }
@@ -112,7 +111,7 @@ test "the picture shows the sun where it stands, and its beams from there" {
   set_time_limit(2m)
   tab = arrive()
   draw(tab, [point(0, 0)])
-  line = plan([[Arc.dot(point(0, 0))]])[0].mirror.line
+  line = plan([tracery.chain_of(Stroke(point(0, 0)))])[0].mirror.line
   left_end = line.min_by(corner => corner.x) else panic("a mirror has corners")
   beside = List.filled_by(30, i => left_end + point(-10, F64(i) - 20.0))
   at_noon = Photo(saved(tab))

@@ -4,6 +4,7 @@ import ./caustic { Family }
 import ./crowding { Crowding }
 import ./mirror { Mirror }
 import ./plane { Point }
+import ./tracery { Chain }
 import ./vault
 
 pub data Piece { arc: Arc, mirror: Mirror }
@@ -25,9 +26,9 @@ spec fn has_room(arc: Arc) -> Bool {
 
 // Each chain is the arcs of one stroke. A stroke's mirrors depend only on it and the strokes before
 // it, so drawing another never moves them.
-pub fn plan(chains: [List<Arc>]) -> List<Piece> {
+pub fn plan(chains: [Chain]) -> List<Piece> {
   // Each arc gets exactly one mirror, even if that doesn't fit.
-  claim identical(result.map(piece => piece.arc), chains.flat_map(chain => chain))
+  claim identical(result.map(piece => piece.arc), chains.flat_map(chain => chain.arcs))
 
   // No piece is left dark while there's room for its mirror.
   claim every piece in result { piece.mirror.fits or not has_room(piece.arc) }
@@ -38,17 +39,17 @@ pub fn plan(chains: [List<Arc>]) -> List<Piece> {
   pieces
 }
 
-fn plan_chain(chain: [Arc], edit floor: Crowding) -> List<Piece> {
-  claim identical(result.map(piece => piece.arc), chain)
+fn plan_chain(chain: Chain, edit floor: Crowding) -> List<Piece> {
+  claim identical(result.map(piece => piece.arc), chain.arcs)
   claim every piece in result { piece.mirror.fits or not has_room(piece.arc) }
 
-  for arc in chain {
+  for arc in chain.arcs {
     for place in arc.points(6) { floor.reserve(place, 110.0, 12.0) }
   }
 
   var pieces = List<Piece>()
-  for done, arc in chain {
-    invariant identical(pieces.map(piece => piece.arc), chain[..done])
+  for done, arc in chain.arcs {
+    invariant identical(pieces.map(piece => piece.arc), chain.arcs[..done])
 
     pieces.push(Piece { arc, mirror: place_mirror(arc, edit floor) })
   }

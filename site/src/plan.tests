@@ -3,10 +3,10 @@ import random
 import ./plane { distance, point }
 import ./shapes { round, scribble, wave }
 import ./stroke { Spot, Stroke }
-import ./tracery { arcs_of }
+import ./tracery { chain_of }
 import ./vault
 
-fn pieces_of(drawn: Stroke) -> List<Piece> { plan([arcs_of(drawn)]) }
+fn pieces_of(drawn: Stroke) -> List<Piece> { plan([chain_of(drawn)]) }
 
 test "a circle's mirrors all fit, and keep clear of it" {
   pieces = pieces_of(round(point(0, 0), each(60.0, 150.0, 250.0), 0, 360))
@@ -21,14 +21,14 @@ test "no mirror fits for a stroke along the top of the wall" {
 }
 
 test "a later stroke leaves the earlier mirrors where they were" {
-  first = arcs_of(wave(3, 60))
+  first = chain_of(wave(3, 60))
   alone = plan([first])
-  expect plan([first, arcs_of(round(point(0, 300), 100, 0, 300))])[..alone.size] == alone
+  expect plan([first, chain_of(round(point(0, 300), 100, 0, 300))])[..alone.size] == alone
 }
 
 test "two strokes in the same place get mirrors in different places" {
-  arcs = arcs_of(round(point(0, 0), 150, 60, 110))
-  [first, second] = plan([arcs, arcs])[..] else panic("there should be two pieces")
+  chain = chain_of(round(point(0, 0), 150, 60, 110))
+  [first, second] = plan([chain, chain])[..] else panic("there should be two pieces")
   expect plane.distance_to_line(second.mirror.line[100], first.mirror.line) > 15.0
 }
 
@@ -85,7 +85,7 @@ test "an arc that's slid to the wall is lit for as long as a mirror fits" (seed:
       }
     }
 
-    expect plan([[lit else panic("there's room in the middle")]])[0].mirror.fits
+    expect plan([Chain { arcs: [lit else panic("there's room in the middle")] }])[0].mirror.fits
   }
 }
 

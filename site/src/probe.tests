@@ -2,11 +2,11 @@ import ./arc { Arc }
 import ./plan { plan }
 import ./plane { point }
 import ./shapes
-import ./tracery
+import ./tracery { Chain }
 
 // The middle of this arc runs straight across the sunlight, so its ray has to turn through 90°.
 fn level_arc(y: F64) -> List<Piece> {
-  plan([[Arc.between(point(-60, y), point(60, y), 0.1, 0.1, true)]])
+  plan([Chain { arcs: [Arc.between(point(-60, y), point(60, y), 0.1, 0.1, true)] }])
 }
 
 test "the middle ray of a level arc meets its mirror at 45°" {
@@ -32,7 +32,7 @@ test "only a stop that's within reach is picked" {
 }
 
 test "at noon every stop's ray finds its own mark, whichever way the light runs" {
-  pieces = plan([tracery.arcs_of(shapes.round(point(0, 0), 150, 0, 360))])
+  pieces = plan([tracery.chain_of(shapes.round(point(0, 0), 150, 0, 360))])
   for stop in 0..pieces.size * stops_an_arc {
     expect at_stop(pieces, stop, sun.noon)?.story().ends_with("grazes the arc.") == true
   }
@@ -41,6 +41,7 @@ test "at noon every stop's ray finds its own mark, whichever way the light runs"
 // This arc climbs at 30°, so the ray at its middle turns through 60° or 120°.
 test "the story gives the ray's own angles, and not always 45°" {
   end = plane.rotated(point(60, 0), (-30.0).to_radians())
-  expect at_stop(plan([[Arc.between(-end, end, 0.1, 0.1, false)]]), 7, sun.noon)?.story()
+  expect at_stop(plan([Chain { arcs: [Arc.between(-end, end, 0.1, 0.1, false)] }]), 7, sun.noon)
+      ?.story()
     == "Arc 1 bends left. This ray comes in at 30.0° to the normal, leaves at 30.0°, and grazes the arc."
 }

@@ -3,7 +3,7 @@ import ./plane { distance, point }
 import ./shapes { mug, round, scribble, wave }
 import ./stroke { Spot }
 import ./sun
-import ./tracery { arcs_of }
+import ./tracery { chain_of }
 
 const noon_light = sun.light_at(sun.noon)
 
@@ -71,15 +71,15 @@ fn expect_lit_all_along(piece: Piece) {
 }
 
 test "at noon, rays graze every part of each arc" (first: Spot, rest: List<Spot>) {
-  for piece in plan([arcs_of(scribble(first, rest[..min(rest.size, 2)]))]) {
+  for piece in plan([chain_of(scribble(first, rest[..min(rest.size, 2)]))]) {
     if piece.mirror.fits { expect_lit_all_along(piece) }
   }
 }
 
 test "that holds for curves in every direction too" {
   for piece in plan([
-    arcs_of(round(point(0, 0), each(25.0, 90.0, 260.0), 7, 367)),
-    arcs_of(wave(4, 80)),
+    chain_of(round(point(0, 0), each(25.0, 90.0, 260.0), 7, 367)),
+    chain_of(wave(4, 80)),
   ]) {
     expect piece.mirror.fits
     expect_lit_all_along(piece)
@@ -87,7 +87,7 @@ test "that holds for curves in every direction too" {
 }
 
 test "at any hour, every ray leaves a mirror at the angle that it arrived" (time: sun.Time) {
-  for piece in plan([arcs_of(round(point(30, 0), 120, 0, 200))]) {
+  for piece in plan([chain_of(round(point(30, 0), 120, 0, 200))]) {
     for ray in trace(piece.mirror, sun.light_at(time), stride: 40) {
       expect plane.distance_to_line(ray.bounce.at, piece.mirror.line) < 1e-6
       expect ray.bounce.angle_in().is_near(ray.bounce.angle_out(), 1e-6)

@@ -29,18 +29,25 @@ pub fn Spot.is_within_reach(self) -> Bool { @place().length() <= reach + 1.0 }
 
 pub fn Spot.place(self) -> Point { point(F64(@x), F64(@y)) }
 
-pub data Stroke { spots: List<Spot> } where 1 <= spots.size <= most_spots
+// A glowing stroke's light flares from its mirrors to the wall. A crisp one's keeps to its line.
+pub type Kind = glow | crisp
 
-pub fn Stroke.new(start: Point) -> Stroke { Stroke { spots: [Spot.near(start)] } }
+pub data Stroke { spots: List<Spot>, kind: Kind } where 1 <= spots.size <= most_spots
+
+pub fn Stroke.new(start: Point, kind: Kind = :glow) -> Stroke {
+  Stroke { spots: [Spot.near(start)], kind }
+}
 
 // The stroke that a hand would leave by passing through each of these places.
-pub fn Stroke.through(places: [Point]) -> Stroke {
+pub fn Stroke.through(places: [Point], kind: Kind = :glow) -> Stroke {
   require not places.is_empty()
 
-  var stroke = Stroke(places[0])
+  var stroke = Stroke(places[0], kind)
   for place in places { stroke.extend_to(place) }
   stroke
 }
+
+pub fn Stroke.made(self, kind: Kind) -> Stroke { Stroke { spots: @spots, kind } }
 
 pub fn Stroke.is_full(self) -> Bool { @spots.size == most_spots }
 

@@ -3,7 +3,7 @@ import ./arc { Arc }
 import ./plane { Point, angle_between }
 import ./smoothing
 import ./spans { Bend, Span }
-import ./stroke { Stroke }
+import ./stroke { Kind, Stroke }
 
 // A bend that turns through less than 4° in all is the hand wobbling, and counts as straight.
 const wobble = 0.07
@@ -14,6 +14,11 @@ const most_length = 170.0
 
 // An arc is cut in two if the stroke strays further from it than this.
 const most_stray = 3.5
+
+// The arcs of one stroke, and how they're to be lit.
+pub data Chain { arcs: List<Arc>, kind: Kind = :glow }
+
+pub fn chain_of(drawn: Stroke) -> Chain { Chain { arcs: arcs_of(drawn), kind: drawn.kind } }
 
 pub fn arcs_of(drawn: Stroke) -> List<Arc> {
   // The arcs are those of the stroke's smooth lines, in order, and a tap is a dot.

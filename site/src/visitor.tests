@@ -73,7 +73,12 @@ pub fn tally(tab: BrowserTab) -> List<Text> { tab.texts(css(".tally dd"))[..2].m
 
 // The light of some pieces as the tracer gives it, with no page: four bytes for each cell of the
 // film.
-pub fn traced_light(pieces: [Piece], time: sun.Time, size: Size = 900, stride: Int = 1) -> List<u8> {
+pub fn traced_light(
+  pieces: [Piece],
+  time: sun.Time,
+  size: Size = 900,
+  stride: Int = 1,
+) -> List<u8> {
   var light = Film(size), pixels = List.filled(size * size * 4, u8(0))
   for piece in pieces {
     for ray in rays.trace(piece.mirror, sun.light_at(time), stride) { light.expose(ray) }
@@ -85,7 +90,7 @@ pub fn traced_light(pieces: [Piece], time: sun.Time, size: Size = 900, stride: I
 }
 
 pub fn traced_swan(time: sun.Time, size: Size = 900, stride: Int = 1) -> List<u8> {
-  traced_light(plan(Example.swan.strokes().map(tracery.arcs_of)), time, size, stride)
+  traced_light(plan(Example.swan.strokes().map(tracery.chain_of)), time, size, stride)
 }
 
 // This stroke is one arc, with no room for its mirror. The badge that marks it covers `on_badge`.
