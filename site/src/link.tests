@@ -39,9 +39,10 @@ test "a link can't hold more than a hand could draw" {
 }
 
 // A link that's written by hand can repeat a spot, or jitter on one, as no pointer can.
-test "a forged link still gives sound mirrors" (steps: List<(u8, u8)>) {
+test "a forged link still gives sound mirrors" (steps: List<(u8, u8)>, is_crisp: Bool) {
   spots = steps.map(((x, y)) => Spot { x: Int(x % 5), y: Int(y % 3) })
-  whole = decode(spots.map(spot_text).join("")) else panic("it was refused")
+  sign = if is_crisp and not spots.is_empty() { "x" } else { "" }
+  whole = decode(sign + spots.map(spot_text).join("")) else panic("it was refused")
   for piece in plan(whole.chains) { expect piece.mirror.fits }
 }
 

@@ -4,10 +4,11 @@ import ./caustic { Family }
 import ./crowding { Crowding }
 import ./mirror { Mirror }
 import ./plane { Point }
+import ./stroke { Kind }
 import ./tracery { Chain }
 import ./vault
 
-pub data Piece { arc: Arc, mirror: Mirror }
+pub data Piece { arc: Arc, kind: Kind, mirror: Mirror }
 
 // Light can run along an arc in either direction, and each direction has a family of mirrors.
 data Choice { is_reversed: Bool, slack: F64, cost: F64 }
@@ -18,10 +19,11 @@ const choices_each_way = 12
 
 // The arc's nearest mirror is inside the wall, for light in one direction or the other. Any other
 // mirror lies further back along the same rays, so if neither of those fits, none does.
-spec fn has_room(arc: Arc) -> Bool {
+spec fn has_room(arc: Arc, kind: Kind) -> Bool {
+  throw = if kind == :crisp { 8.0 } else { 50.0 }
   (forward, backward) = (Family(arc, facets_for(arc)), Family(arc.reversed(), facets_for(arc)))
-  forward.mirror(forward.slacks().0).all(corner => vault.holds(corner))
-    or backward.mirror(backward.slacks().0).reversed().all(corner => vault.holds(corner))
+  forward.mirror(forward.slacks(throw).0).all(corner => vault.holds(corner))
+    or backward.mirror(backward.slacks(throw).0).reversed().all(corner => vault.holds(corner))
 }
 
 // Each chain is the arcs of one stroke. A stroke's mirrors depend only on it and the strokes before
@@ -30,8 +32,11 @@ pub fn plan(chains: [Chain]) -> List<Piece> {
   // Each arc gets exactly one mirror, even if that doesn't fit.
   claim identical(result.map(piece => piece.arc), chains.flat_map(chain => chain.arcs))
 
+  // It's lit in the way that its stroke asks for.
+  claim result.map(piece => piece.kind) == chains.flat_map(chain => chain.arcs.map(_ => chain.kind))
+
   // No piece is left dark while there's room for its mirror.
-  claim every piece in result { piece.mirror.fits or not has_room(piece.arc) }
+  claim every piece in result { piece.mirror.fits or not has_room(piece.arc, piece.kind) }
 
   var pieces = List<Piece>(), floor = Crowding()
   for chain in chains { pieces.append(plan_chain(chain, edit floor)) }
@@ -41,7 +46,8 @@ pub fn plan(chains: [Chain]) -> List<Piece> {
 
 fn plan_chain(chain: Chain, edit floor: Crowding) -> List<Piece> {
   claim identical(result.map(piece => piece.arc), chain.arcs)
-  claim every piece in result { piece.mirror.fits or not has_room(piece.arc) }
+  claim result.map(piece => piece.kind) == chain.arcs.map(_ => chain.kind)
+  claim every piece in result { piece.mirror.fits or not has_room(piece.arc, piece.kind) }
 
   for arc in chain.arcs {
     for place in arc.points(6) { floor.reserve(place, 110.0, 12.0) }
@@ -51,7 +57,7 @@ fn plan_chain(chain: Chain, edit floor: Crowding) -> List<Piece> {
   for done, arc in chain.arcs {
     invariant identical(pieces.map(piece => piece.arc), chain.arcs[..done])
 
-    pieces.push(Piece { arc, mirror: place_mirror(arc, edit floor) })
+    pieces.push(Piece { arc, kind: chain.kind, mirror: place_mirror(arc, chain.kind, edit floor) })
   }
 
   pieces
@@ -66,22 +72,32 @@ pub fn noon_light(pieces: [Piece]) -> F64 {
   pieces.sum(piece => if piece.mirror.fits { piece.mirror.noon_light } else { 0.0 })
 }
 
-fn place_mirror(arc: Arc, edit floor: Crowding) -> Mirror {
-  claim result.fits or not has_room(arc)
+fn place_mirror(arc: Arc, kind: Kind, edit floor: Crowding) -> Mirror {
+  claim result.fits or not has_room(arc, kind)
 
-  best = choose(arc, floor)
+  best = if kind == :crisp { choose_close(arc) } else { choose(arc, floor) }
   for place in line_of(arc, best, outline_steps) { floor.reserve(place, 36.0, 5.0) }
   Mirror(line_of(arc, best, facets_for(arc)), light_for(arc))
 }
 
 // An outline can't tell whether a mirror only just fits, so that's always asked of the whole one.
 fn choose(arc: Arc, floor: Crowding) -> Choice {
-  claim fits(arc, result) or not has_room(arc)
+  claim fits(arc, result) or not has_room(arc, :glow)
 
   roomy = roomy_choices(arc, false, floor) + roomy_choices(arc, true, floor)
   if roomy.min_by(choice => choice.cost) is some(best) and fits(arc, best) { return best }
 
-  (forward, backward) = (nearest_choice(arc, false), nearest_choice(arc, true))
+  better_of(arc, nearest_choice(arc, false), nearest_choice(arc, true))
+}
+
+// A crisp mirror pays no heed to the others, since it has only one place for each direction.
+fn choose_close(arc: Arc) -> Choice {
+  claim fits(arc, result) or not has_room(arc, :crisp)
+
+  better_of(arc, close_choice(arc, false), close_choice(arc, true))
+}
+
+fn better_of(arc: Arc, forward: Choice, backward: Choice) -> Choice {
   match (fits(arc, forward), fits(arc, backward)) {
     (true, false) => forward
     (false, true) => backward
@@ -110,6 +126,18 @@ fn nearest_choice(arc: Arc, is_reversed: Bool) -> Choice {
   family = family_of(arc, is_reversed, facets_for(arc))
   (slack, _) = family.slacks()
   Choice { is_reversed, slack, cost: family.mirror(slack).sum(place => place.length()) }
+}
+
+// Its cost is how far back it stands. A level arc's two mirrors are equally near, and then the
+// light runs the way that the stroke did, and not as rounding happens to fall.
+fn close_choice(arc: Arc, is_reversed: Bool) -> Choice {
+  family = family_of(arc, is_reversed, facets_for(arc))
+  (slack, _) = family.slacks(caustic.crisp_throw)
+  Choice {
+    is_reversed,
+    slack,
+    cost: family.mean_throw(slack) + if is_reversed { 1e-6 } else { 0.0 },
+  }
 }
 
 fn family_of(arc: Arc, is_reversed: Bool, steps: Size) -> Family {

@@ -1,7 +1,7 @@
 import math { tau }
 import random
 import ./plane { distance, point }
-import ./shapes { round, scribble, wave }
+import ./shapes { crisp_line, round, scrawl, scribble, wave }
 import ./stroke { Spot, Stroke }
 import ./tracery { chain_of }
 import ./vault
@@ -94,8 +94,8 @@ test "a piece is lit if its one mirror only just fits" {
   expect pieces_of(drawn).map(piece => piece.mirror.fits) == [true]
 }
 
-test "every step of a mirror that fits is a facet" (first: Spot, rest: List<Spot>) {
-  for piece in pieces_of(scribble(first, rest[..min(rest.size, 3)])) {
+test "every step of a mirror that fits is a facet" (first: Spot, rest: List<Spot>, kind: Kind) {
+  for piece in pieces_of(scribble(first, rest[..min(rest.size, 3)]).made(kind)) {
     if piece.mirror.fits {
       expect piece.mirror.facets.size == piece.mirror.line.size - 1
     }
@@ -117,4 +117,101 @@ test "a mirror that can't fit adds nothing to the rays or to the exposure" {
   both = lit + pieces_of(round(point(0, 0), 494, -130, -50))
   expect both.size > lit.size
   expect ray_count(both) == ray_count(lit) and noon_light(both) == noon_light(lit)
+}
+
+// How far back along the arc's direction each corner of a mirror is. These are negative if the
+// light runs against the arc.
+fn throws_of(arc: Arc, line: [Point]) -> List<F64> {
+  steps = line.size - 1
+  List.filled_by(line.size, i => {
+    fraction = F64(i) / F64(steps)
+    (arc.at(fraction) - line[i]).dot(arc.tangent(fraction))
+  })
+}
+
+fn least_of(throws: [F64]) -> F64 { throws.min() else panic("a mirror has corners") }
+
+// The mirror that comes within 8 units of an arc, for light that runs along it. This finds it by
+// halving, where the planner solves for it.
+fn close_mirror(arc: Arc, steps: Size) -> List<Point> {
+  family = Family(arc, steps)
+  var too_near = -2000.0, clear = 2000.0
+  for _ in 0..60 {
+    slack = (too_near + clear) / 2.0
+    if least_of(throws_of(arc, family.mirror(slack))) > 8.0 {
+      clear = slack
+    } else {
+      too_near = slack
+    }
+  }
+
+  family.mirror(clear)
+}
+
+fn expect_nearer_close_mirror(piece: Piece) {
+  steps = piece.mirror.line.size - 1
+  totals = [piece.arc, piece.arc.reversed()].filter_map(arc => {
+    line = close_mirror(arc, steps)
+    if line.all(corner => corner.length() <= 500.0) {
+      some(throws_of(arc, line).sum())
+    } else {
+      none
+    }
+  })
+
+  expect piece.mirror.fits == not totals.is_empty()
+  least_total = totals.min() else return
+  throws = throws_of(piece.arc, piece.mirror.line).map(throw => throw.abs())
+  expect least_of(throws).is_near(8.0, 0.1) and throws.sum().is_near(least_total, 0.1)
+}
+
+test "a crisp mirror comes within 8 units, and is the nearer of those that fit" (
+  first: Spot,
+  second: Spot,
+  seed: u64,
+) {
+  for drawn in [scribble(first, [second]), scrawl(seed, 40)] {
+    pieces = pieces_of(drawn.made(:crisp))
+    for piece in pieces[..min(pieces.size, 3)] { expect_nearer_close_mirror(piece) }
+  }
+}
+
+test "that holds all round the wall, where one of them or both may not fit" {
+  pieces = pieces_of(round(point(0, 0), each(440.0, 470.0, 494.0), 0, 360).made(:crisp))
+  for piece in pieces { expect_nearer_close_mirror(piece) }
+}
+
+test "a crisp line's light runs up the page, or the way that it was drawn if it's level" {
+  (end, runs_forward) = each(
+    (point(200, 0), true),
+    (point(-200, 0), true),
+    (point(0, -150), true),
+    (point(0, 150), false),
+    (point(200, 9), false),
+  )
+  for piece in pieces_of(crisp_line(-end, end)) {
+    expect throws_of(piece.arc, piece.mirror.line).all(throw => (throw > 0.0) == runs_forward)
+  }
+}
+
+test "a crisp stroke has the arcs of a glowing one" (first: Spot, second: Spot, third: Spot) {
+  drawn = scribble(first, [second, third])
+  expect pieces_of(drawn.made(:crisp)).map(piece => piece.arc)
+    == pieces_of(drawn).map(piece => piece.arc)
+}
+
+test "near the wall a crisp tap fits where a glowing one doesn't, but a crisp line may not" {
+  expect not pieces_of(Stroke(point(0, 450)))[0].mirror.fits
+  expect pieces_of(Stroke(point(0, 450), kind: :crisp))[0].mirror.fits
+  expect pieces_of(crisp_line(point(0, 494), point(0, 400))).map(piece => piece.mirror.fits)
+    == [false]
+}
+
+test "a stroke of either kind leaves every earlier piece as it was" (
+  kinds: (Kind, Kind),
+  seed: u64,
+) {
+  first = chain_of(wave(2, 60).made(kinds.0))
+  alone = plan([first])
+  expect plan([first, chain_of(scrawl(seed, 200).made(kinds.1))])[..alone.size] == alone
 }

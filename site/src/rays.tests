@@ -1,7 +1,7 @@
 import ./plan { Piece, plan }
 import ./plane { distance, point }
 import ./shapes { mug, round, scribble, wave }
-import ./stroke { Spot }
+import ./stroke { Kind, Spot }
 import ./sun
 import ./tracery { chain_of }
 
@@ -70,16 +70,17 @@ fn expect_lit_all_along(piece: Piece) {
   for place in piece.arc.points(10) { expect rays.any(ray => distance_to(ray, place) < 0.25) }
 }
 
-test "at noon, rays graze every part of each arc" (first: Spot, rest: List<Spot>) {
-  for piece in plan([chain_of(scribble(first, rest[..min(rest.size, 2)]))]) {
+test "at noon, rays graze every part of each arc" (first: Spot, rest: List<Spot>, kind: Kind) {
+  for piece in plan([chain_of(scribble(first, rest[..min(rest.size, 2)]).made(kind))]) {
     if piece.mirror.fits { expect_lit_all_along(piece) }
   }
 }
 
 test "that holds for curves in every direction too" {
+  kind = each(Kind.glow, Kind.crisp)
   for piece in plan([
-    chain_of(round(point(0, 0), each(25.0, 90.0, 260.0), 7, 367)),
-    chain_of(wave(4, 80)),
+    chain_of(round(point(0, 0), each(25.0, 90.0, 260.0), 7, 367).made(kind)),
+    chain_of(wave(4, 80).made(kind)),
   ]) {
     expect piece.mirror.fits
     expect_lit_all_along(piece)

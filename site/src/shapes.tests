@@ -30,6 +30,9 @@ pub fn scrawl(seed: u64, width: F64) -> Stroke {
   Stroke.through(List.filled_by(6, _ => (point(chance.float(), chance.float()) - 0.5) * width))
 }
 
+// A ruled crisp line.
+pub fn crisp_line(from: Point, to: Point) -> Stroke { Stroke.through([from, to], kind: :crisp) }
+
 // The far side of a mug, with a radius of 300, from one angle to another.
 pub fn mug(from: F64, to: F64) -> Mirror {
   Mirror(
