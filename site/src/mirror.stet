@@ -1,17 +1,20 @@
 // A mirror is a thin strip of flat facets, silvered on one side.
 import ./plane { Direction, Point }
+import ./screen { Screen }
 import ./sun
 import ./vault
 
 // `line` has the corners between the facets. A mirror knows nothing of the arc that it was made
-// for.
+// for. Its screen hangs at its own height, so no other mirror's light meets that.
 pub type Mirror {
   pub readonly line: List<Point>,
   pub readonly fits: Bool,
   pub readonly facets: List<Facet>,
   pub readonly noon_light: F64,
+  pub readonly screen: Screen? = none,
 }
   claim @fits == @line.all(corner => vault.holds(corner))
+  claim @fits or @screen is none
   claim every facet in @facets { is_step_of(facet, @line) }
 
 spec fn is_step_of(facet: Facet, line: [Point]) -> Bool {
@@ -38,7 +41,7 @@ spec fn is_square_to(step: Point, normal: Direction) -> Bool {
 // A mirror along `line` that catches this much light at noon. The strip is cut taller where it's
 // narrow, so that each facet catches an equal share.
 pub fn Mirror.new(take line: List<Point>, light: F64) -> Mirror {
-  claim identical(result.line, old line)
+  claim identical(result.line, old line) and result.screen is none
 
   noon = sun.light_at(sun.noon).vector()
   var facets = List<Facet>()
@@ -51,6 +54,13 @@ pub fn Mirror.new(take line: List<Point>, light: F64) -> Mirror {
 
   fits = line.all(corner => vault.holds(corner))
   Mirror { line, fits, facets, noon_light: light }
+}
+
+pub fn Mirror.with_screen(take self, plate: Screen) -> Mirror {
+  require @fits
+  claim identical(result, Mirror { ..old self, screen: plate })
+
+  Mirror { ..self, screen: plate }
 }
 
 // The direction that's square to a step, on the side that the sunlight strikes.

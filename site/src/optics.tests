@@ -1,10 +1,12 @@
 // Compares the tracer with a plain one, which takes no shortcut. That knows only a mirror's
-// corners, searches every step between them for the nearest crossing, and reflects light by angles.
+// corners and screen, searches every step between them for the nearest crossing, and reflects light
+// by angles.
 import ./arc { Arc }
 import ./mirror { Mirror }
 import ./plan { plan }
 import ./plane { Point, distance, point, rotated }
 import ./rays
+import ./screen { Screen }
 import ./shapes { mug, scrawl, scribble }
 import ./stroke { Kind, Spot, Stroke }
 import ./sun
@@ -34,7 +36,8 @@ fn to_wall(from: Point, way: Point) -> Point {
 }
 
 // The places where the light that falls on the middle of a step bounces, and then where it ends.
-fn plain_path(line: [Point], first_step: Int, time: sun.Time) -> List<Point> {
+fn plain_path(line: [Point], screen: Screen?, first_step: Int, time: sun.Time) -> List<Point> {
+  plate: List<Point> = if screen is some(ends) { [ends.from, ends.to] } else { [] }
   var step = first_step, at = (line[step] + line[step + 1]) / 2.0, way = -sun.bearing(time)
   side = line[step + 1] - line[step]
   is_on_silver = side.cross(way) * side.cross(point(0, 1)) > 0.0
@@ -43,7 +46,13 @@ fn plain_path(line: [Point], first_step: Int, time: sun.Time) -> List<Point> {
   var path: List<Point> = [at]
   for _ in 0..4 {
     way = rotated(point(1, 0), 2.0 * angle_of(line[step + 1] - line[step]) - angle_of(way))
-    crossing = nearest_crossing(line, step, at, way) else return path + [to_wall(at, way)]
+    on_mirror = nearest_crossing(line, step, at, way)
+    if nearest_crossing(plate, -1, at, way) is some(stop)
+        and stop.distance < (on_mirror?.distance else 1e9) {
+      return path + [at + way * stop.distance]
+    }
+
+    crossing = on_mirror else return path + [to_wall(at, way)]
     (step, at) = (crossing.step, at + way * crossing.distance)
     path.push(at)
   }
@@ -54,7 +63,7 @@ fn plain_path(line: [Point], first_step: Int, time: sun.Time) -> List<Point> {
 fn expect_plain_paths(strip: Mirror, time: sun.Time, every_nth: Int) {
   for step in 0..strip.facets.size by every_nth {
     traced = rays.path_from(strip, strip.facets[step], sun.light_at(time))
-    plain = plain_path(strip.line, step, time)
+    plain = plain_path(strip.line, strip.screen, step, time)
     expect traced.size == max(plain.size - 1, 0)
     for i, ray in traced {
       expect distance(ray.bounce.at, plain[i]) < 1e-6 and distance(ray.end(), plain[i + 1]) < 1e-6
@@ -92,6 +101,12 @@ test "so do the deepest mirrors, all through the day" {
 
 test "so does a mug, from every facet" {
   expect_plain_paths(mug(5, 175), each(sun.dawn, 9 * 60 + 1, sun.noon, 17 * 60), 1)
+}
+
+// A planned screen is seldom met from behind or after several bounces, but one in a mug often is.
+test "so does a mug with a screen anywhere near it" (from: Spot, to: Spot, time: sun.Time) {
+  screen = Screen { from: from.place() * 0.7 + 0.3, to: to.place() * 0.7 + 0.3 }
+  expect_plain_paths(mug(5, 175).with_screen(screen), time, 7)
 }
 
 // The tracer's shortcut needs this: each facet leans in over the silvered face of the one before.

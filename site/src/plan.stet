@@ -4,7 +4,10 @@ import ./caustic { Family }
 import ./crowding { Crowding }
 import ./mirror { Mirror }
 import ./plane { Point }
+import ./rays
+import ./screen { Screen }
 import ./stroke { Kind }
+import ./sun
 import ./tracery { Chain }
 import ./vault
 
@@ -26,6 +29,10 @@ spec fn has_room(arc: Arc, kind: Kind) -> Bool {
     or backward.mirror(backward.slacks(throw).0).reversed().all(corner => vault.holds(corner))
 }
 
+spec fn is_screened_rightly(strip: Mirror, kind: Kind) -> Bool {
+  (strip.screen is not none) == (kind == :crisp and strip.fits)
+}
+
 // Each chain is the arcs of one stroke. A stroke's mirrors depend only on it and the strokes before
 // it, so drawing another never moves them.
 pub fn plan(chains: [Chain]) -> List<Piece> {
@@ -38,6 +45,9 @@ pub fn plan(chains: [Chain]) -> List<Piece> {
   // No piece is left dark while there's room for its mirror.
   claim every piece in result { piece.mirror.fits or not has_room(piece.arc, piece.kind) }
 
+  // Each crisp mirror that fits has a screen, and no other mirror does.
+  claim every piece in result { is_screened_rightly(piece.mirror, piece.kind) }
+
   var pieces = List<Piece>(), floor = Crowding()
   for chain in chains { pieces.append(plan_chain(chain, edit floor)) }
 
@@ -48,6 +58,7 @@ fn plan_chain(chain: Chain, edit floor: Crowding) -> List<Piece> {
   claim identical(result.map(piece => piece.arc), chain.arcs)
   claim result.map(piece => piece.kind) == chain.arcs.map(_ => chain.kind)
   claim every piece in result { piece.mirror.fits or not has_room(piece.arc, piece.kind) }
+  claim every piece in result { is_screened_rightly(piece.mirror, piece.kind) }
 
   for arc in chain.arcs {
     for place in arc.points(6) { floor.reserve(place, 110.0, 12.0) }
@@ -74,10 +85,21 @@ pub fn noon_light(pieces: [Piece]) -> F64 {
 
 fn place_mirror(arc: Arc, kind: Kind, edit floor: Crowding) -> Mirror {
   claim result.fits or not has_room(arc, kind)
+  claim is_screened_rightly(result, kind)
 
   best = if kind == :crisp { choose_close(arc) } else { choose(arc, floor) }
   for place in line_of(arc, best, outline_steps) { floor.reserve(place, 36.0, 5.0) }
-  Mirror(line_of(arc, best, facets_for(arc)), light_for(arc))
+  strip = Mirror(line_of(arc, best, facets_for(arc)), light_for(arc))
+  if kind == :glow or not strip.fits { return strip }
+  strip.with_screen(screen_for(strip, as_lit(arc, best.is_reversed)))
+}
+
+// A mirror that light only skims runs close beside its arc, and some of its rays strike it again
+// before they get to the end. The screen is cut for the others, which come straight.
+fn screen_for(strip: Mirror, arc: Arc) -> Screen {
+  noon = sun.light_at(sun.noon)
+  paths = strip.facets.map(facet => rays.path_from(strip, facet, noon))
+  Screen.past(arc, paths.filter(path => path.size == 1).map(path => path[0].bounce))
 }
 
 // An outline can't tell whether a mirror only just fits, so that's always asked of the whole one.
@@ -141,7 +163,12 @@ fn close_choice(arc: Arc, is_reversed: Bool) -> Choice {
 }
 
 fn family_of(arc: Arc, is_reversed: Bool, steps: Size) -> Family {
-  Family(if is_reversed { arc.reversed() } else { arc }, steps)
+  Family(as_lit(arc, is_reversed), steps)
+}
+
+// The arc, running the way that its light does.
+fn as_lit(arc: Arc, is_reversed: Bool) -> Arc {
+  if is_reversed { arc.reversed() } else { arc }
 }
 
 // A good mirror is short, and keeps away from the drawing and the other mirrors.

@@ -1,7 +1,8 @@
 // Traces sunlight off a mirror. Nothing here knows what was drawn.
 //
 // Each mirror hangs at its own height under its own slit in the roof, so its light passes the other
-// mirrors. But it can shade itself, and its light can strike it again.
+// mirrors. But it can shade itself, and its light can strike it again. If it has a screen, that
+// ends any of its light that meets it. The sunlight comes from above, so a screen casts no shadow.
 import ./mirror { Facet, Mirror }
 import ./plane { Direction, Point }
 import ./reflection { Bounce }
@@ -12,7 +13,12 @@ const most_bounces = 4
 
 // Light on its way from a bounce to the next thing that it meets. It has no direction but the one
 // that its bounce gives it, and no other file can make one.
-pub type Ray { pub readonly bounce: Bounce, pub readonly length: F64, pub readonly light: F64 }
+pub type Ray {
+  pub readonly bounce: Bounce,
+  pub readonly length: F64,
+  pub readonly light: F64,
+  pub readonly ends_on_screen: Bool,
+}
 
 pub fn Ray.end(self) -> Point { @bounce.at + @bounce.outgoing * @length }
 
@@ -40,6 +46,15 @@ spec fn Ray.reaches_wall(self) -> Bool {
   identical(@length, vault.distance_to_wall(@bounce.at, @bounce.outgoing))
 }
 
+// The ray goes no further than its mirror's screen, and is said to end on that only if it does.
+spec fn Ray.heeds_screen_of(self, strip: Mirror) -> Bool {
+  if screen_ahead(strip, @bounce) is some(distance) {
+    if @ends_on_screen { @length == distance } else { @length < distance }
+  } else {
+    not @ends_on_screen
+  }
+}
+
 // Sends sunlight at one facet in every `stride`, which then stands for those that are skipped.
 pub fn trace(strip: Mirror, sunlight: Direction, stride: Int = 1) -> List<Ray> {
   require stride >= 1
@@ -50,6 +65,9 @@ pub fn trace(strip: Mirror, sunlight: Direction, stride: Int = 1) -> List<Ray> {
     (any facet in strip.facets { ray.starts_on(facet, sunlight) })
       or (i > 0 and ray.takes_over_from(result[i - 1], strip))
   }
+
+  // None passes through the mirror's screen.
+  claim every ray in result { ray.heeds_screen_of(strip) }
 
   // With none skipped, each facet sends its light once.
   claim if stride == 1 {
@@ -75,9 +93,15 @@ pub fn path_from(strip: Mirror, facet: Facet, sunlight: Direction, weight: F64 =
   claim if result.first() is some(first) { first.starts_on(facet, sunlight) }
   claim every i in 1..result.size { result[i].takes_over_from(result[i - 1], strip) }
 
-  // Light goes on to the wall, unless it has bounced four times.
+  // The screen ends whatever meets it.
+  claim every ray in result { ray.heeds_screen_of(strip) }
+  claim every i in 1..result.size { not result[i - 1].ends_on_screen }
+
+  // Other light goes on to the wall, unless it has bounced four times.
   claim result.size <= 4
-  claim if result.last() is some(last) { result.size == 4 or last.reaches_wall() }
+  claim if result.last() is some(last) {
+    result.size == 4 or last.reaches_wall() or last.ends_on_screen
+  }
 
   var path = List<Ray>()
   light = facet.light_caught(sunlight) * weight
@@ -90,13 +114,22 @@ pub fn path_from(strip: Mirror, facet: Facet, sunlight: Direction, weight: F64 =
 
     hit = first_hit(strip, bounce.at, bounce.outgoing)
     length = hit?.distance else vault.distance_to_wall(bounce.at, bounce.outgoing)
-    ray = Ray { bounce, length, light }
+    if screen_ahead(strip, bounce) is some(distance) and not (length < distance) {
+      path.push(Ray { bounce, length: distance, light, ends_on_screen: true })
+      break
+    }
+
+    ray = Ray { bounce, length, light, ends_on_screen: false }
     path.push(ray)
     normal = hit?.normal else break
     bounce = Bounce(ray.end(), bounce.onward(), normal)
   }
 
   path
+}
+
+fn screen_ahead(strip: Mirror, bounce: Bounce) -> F64? {
+  (try strip.screen).distance_from(bounce.at, bounce.outgoing)
 }
 
 fn is_shaded(strip: Mirror, facet: Facet, sunlight: Direction) -> Bool {

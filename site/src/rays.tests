@@ -1,5 +1,6 @@
 import ./plan { Piece, plan }
 import ./plane { distance, point }
+import ./screen { Screen }
 import ./shapes { mug, round, scribble, wave }
 import ./stroke { Kind, Spot }
 import ./sun
@@ -10,7 +11,7 @@ const noon_light = sun.light_at(sun.noon)
 // A ray with one unit of light, sent straight back from a mirror that faces along `way`.
 pub fn ray_from(at: Point, way: Point, length: F64) -> Ray {
   (some(back), some(normal)) = (Direction.of(-way), Direction.of(way)) else panic("no direction")
-  Ray { bounce: Bounce(at, back, normal), length, light: 1 }
+  Ray { bounce: Bounce(at, back, normal), length, light: 1, ends_on_screen: false }
 }
 
 fn distance_to(ray: Ray, place: Point) -> F64 {
@@ -95,4 +96,21 @@ test "at any hour, every ray leaves a mirror at the angle that it arrived" (time
       expect ray.bounce.angle_in() < 90.0 and ray.end().length() < vault.radius + 1e-6
     }
   }
+}
+
+// From 21°, light strikes this mug at 63°, 105° and 147°. The screen sticks out from it in between.
+test "a screen ends a ray on either face, after any bounce" {
+  (degrees, legs) = each((42.0, 1), (84.0, 2), (126.0, 3), (168.0, 4))
+  outward = plane.rotated(point(1, 0), degrees.to_radians())
+  (from, to) = each((outward * 250.0, outward * 299.0), (outward * 299.0, outward * 250.0))
+  strip = mug(0.8, 160.8).with_screen(Screen { from, to })
+  path = path_from(strip, strip.facets[50], noon_light)
+  expect path.map(ray => ray.ends_on_screen) == List.filled(legs - 1, false) + [true]
+  expect degrees_round(path[legs - 1].end()) == degrees
+}
+
+test "a screen casts no shadow on its mirror" {
+  rays =
+    trace(mug(50, 130).with_screen(Screen { from: point(-400, 0), to: point(400, 0) }), noon_light)
+  expect rays.size == 400 and rays.sum(ray => ray.light).is_near(1.0, 1e-9)
 }
