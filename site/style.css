@@ -71,6 +71,9 @@ main > header p { margin: 0; color: var(--muted-foreground) }
 
 .panel .buttons { display: flex; gap: 0.5rem }
 .buttons button { flex: 1 }
+.kinds { display: flex; flex-wrap: wrap; align-items: center; gap: 0.3rem }
+.kinds .segmented { margin-inline-end: auto }
+.kinds > button { padding-inline: 0.4rem }
 .examples { display: flex; flex-wrap: wrap; align-items: baseline; justify-content: space-between }
 .examples button { padding-inline: 0.5rem; color: var(--gold) }
 

@@ -1,6 +1,6 @@
 // All that has been drawn on the floor.
 import ./plane
-import ./stroke { Stroke }
+import ./stroke { Kind, Stroke }
 import ./tracery { Chain }
 
 // With more mirrors than this, the floor is all glare and the page is slow.
@@ -31,6 +31,19 @@ pub fn Drawing.of(strokes: [Stroke]) -> Drawing? {
 pub fn Drawing.is_empty(self) -> Bool { @strokes.is_empty() }
 
 pub fn Drawing.arc_count(self) -> Int { @chains.sum(chain => chain.arcs.size) }
+
+pub fn Drawing.is_all(self, kind: Kind) -> Bool { @strokes.all(drawn => drawn.kind == kind) }
+
+// The same strokes and arcs, all of one kind.
+pub fn Drawing.made(self, kind: Kind) -> Drawing {
+  claim result.strokes.size == @strokes.size and result.is_all(kind)
+  claim every i, drawn in @strokes { result.strokes[i].spots == drawn.spots }
+
+  Drawing {
+    strokes: @strokes.map(drawn => drawn.made(kind)),
+    chains: @chains.map(chain => Chain { arcs: chain.arcs, kind }),
+  }
+}
 
 // Returns false if the stroke would need too many mirrors.
 pub fn Drawing.add(edit self, drawn: Stroke) -> Bool {

@@ -4,7 +4,7 @@ import ./lens
 import ./paint { stage_width }
 import ./plane { Point, point }
 import ./sky
-import ./stroke { Stroke }
+import ./stroke { Kind, Stroke }
 import ./studio
 import ./vault
 
@@ -13,6 +13,9 @@ type Gesture = idle | drawing(Stroke) | moving_sun
 var gesture = Gesture.idle
 var pointer_id = 0
 var is_over_track = false
+
+// The kind of the next stroke. One that's half drawn keeps the kind that it began with.
+pub var next_kind = Kind.glow
 
 pub live cursor: Literal = match @gesture {
   :moving_sun => "grabbing"
@@ -29,6 +32,8 @@ fn place_of(event: PointerEvent) -> Point {
   (point(event.x / event.width, event.y / event.height) - 0.5) * stage_width
 }
 
+pub fn choose(kind: Kind) { @next_kind = kind }
+
 pub fn press(event: PointerEvent) {
   // On a Mac, a click with Ctrl opens a menu.
   if event.button != 0 or event.ctrl { return }
@@ -41,7 +46,7 @@ pub fn press(event: PointerEvent) {
   } else if vault.holds(place) {
     studio.make_way()
     sky.return_to_noon()
-    @gesture = :drawing(Stroke(place))
+    @gesture = :drawing(Stroke(place, kind: @next_kind))
   } else if dial.is_on_track(place) {
     sky.pull_toward(place)
     @gesture = :moving_sun

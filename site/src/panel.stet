@@ -2,10 +2,12 @@
 import icons { Icon }
 import ./address
 import ./examples { Example }
+import ./hand
 import ./lens
 import ./picture
 import ./plan
 import ./sky
+import ./stroke { Kind }
 import ./studio
 import ./sun
 
@@ -21,6 +23,7 @@ pub view Panel() {
 
 view DrawingTools() {
   <section aria-label="The drawing">
+    <Kinds/>
     <div class="buttons">
       <button disabled={not studio.can_undo} on.click={studio.go_back()}>
         <Icon name={icons.undo_2}/>"Undo"
@@ -47,6 +50,23 @@ view DrawingTools() {
       }
     </div>
   </section>
+}
+
+view Kinds() {
+  <div class="kinds">
+    <div class="segmented" role="group" aria-label="The next stroke">
+      for kind in Kind.all {
+        <button aria-pressed={hand.next_kind == kind} on.click={hand.choose(kind)}>
+          {kind.label}
+        </button>
+      }
+    </div>
+    for kind in [Kind.crisp, Kind.glow] {
+      <button class="small" disabled={studio.current.is_all(kind)} on.click={studio.make_all(kind)}>
+        "Make all {kind.name}"
+      </button>
+    }
+  </div>
 }
 
 view SunTools() {

@@ -5,22 +5,10 @@ import ./plane { Point }
 import ./stroke { Stroke }
 import ./tracery
 import ./visitor {
-  along_wall, arrive, drag, draw, is_warning, mark_at, on_badge, settle, smile, traced_swan,
+  along_wall, arrive, drag, draw, is_warning, mark_at, on_badge, saved, settle, smile, traced_swan,
 }
 
 with test_tabs
-
-fn saved(tab: BrowserTab) -> List<u8> {
-  before = tab.downloads().size
-  tab.click("Save a picture")
-
-  // The browser encodes the picture in real time, and not by the test's clock, so this keeps
-  // asking.
-  while tab.downloads().size == before { wait(20ms) }
-  file = tab.downloads().last() else panic("nothing was saved")
-  expect file.name == "gathered-sunlight.png"
-  file.body
-}
 
 test "the saved picture changes with the sun, and is the same to the byte when it returns" {
   set_time_limit(2m)

@@ -30,7 +30,10 @@ pub fn Spot.is_within_reach(self) -> Bool { @place().length() <= reach + 1.0 }
 pub fn Spot.place(self) -> Point { point(F64(@x), F64(@y)) }
 
 // A glowing stroke's light flares from its mirrors to the wall. A crisp one's keeps to its line.
-pub type Kind = glow | crisp
+pub table Kind | label: Str {
+  glow         | "Glow"
+  crisp        | "Crisp"
+}
 
 pub data Stroke { spots: List<Spot>, kind: Kind } where 1 <= spots.size <= most_spots
 

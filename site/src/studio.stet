@@ -5,7 +5,7 @@ import ./drawing { Drawing }
 import ./examples { Example }
 import ./motion
 import ./plan { plan }
-import ./stroke { Stroke }
+import ./stroke { Kind, Stroke }
 
 pub var current = drawing_of(:swan)
 pub live pieces = plan(@current.chains)
@@ -61,6 +61,8 @@ pub fn open(take shared: Drawing) {
 }
 
 pub fn show(example: Example) { change_to(drawing_of(example), standing: 0.0) }
+
+pub fn make_all(kind: Kind) { change_to(@current.made(kind), standing: 0.0) }
 
 pub fn add(drawn: Stroke) {
   var next = @current

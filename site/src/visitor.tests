@@ -100,3 +100,16 @@ pub const on_badge = point(0, -484)
 pub fn is_warning(color: TestColor) -> Bool {
   color == TestColor { r: 255, g: 107, b: 107, a: 255 }
 }
+
+// The bytes of the picture that the page saves.
+pub fn saved(tab: BrowserTab) -> List<u8> {
+  before = tab.downloads().size
+  tab.click("Save a picture")
+
+  // The browser encodes the picture in real time, and not by the test's clock, so this keeps
+  // asking.
+  while tab.downloads().size == before { wait(20ms) }
+  file = tab.downloads().last() else panic("nothing was saved")
+  expect file.name == "gathered-sunlight.png"
+  file.body
+}

@@ -1,0 +1,129 @@
+// Choosing, converting and keeping the kinds of strokes, as a visitor does.
+import test_tabs { BrowserTab, css }
+import ./link
+import ./plane { Point, point }
+import ./stroke { Kind }
+import ./visitor { arrive, drag, draw, glow_at, saved, settle, tally }
+
+with test_tabs
+
+const level: List<Point> = [point(-200, 0), point(200, 0)]
+
+// The kinds of the strokes that the address holds.
+fn kinds(tab: BrowserTab) -> List<Kind> {
+  (_, code) = tab.address().cut('#')
+  (link.decode(code else "") else panic("the address is damaged")).strokes.map(drawn => drawn.kind)
+}
+
+fn choice(tab: BrowserTab) -> List<Text> { tab.texts(css(".kinds [aria-pressed=true]")) }
+
+fn draw_mixed(tab: BrowserTab) {
+  draw(tab, level)
+  tab.click("Crisp")
+  draw(tab, [point(0, 0), point(0, 150)])
+}
+
+test "the choice starts on Glow, and sets the kind of the next stroke alone" {
+  tab = arrive()
+  expect choice(tab) == ["Glow"]
+  draw(tab, [point(0, 450)])
+  expect tally(tab) == ["1", "0"]
+  tab.click("Crisp")
+  expect choice(tab) == ["Crisp"] and tally(tab) == ["1", "0"] and kinds(tab) == [:glow]
+  draw(tab, [point(0, 450)])
+  expect tally(tab) == ["2", "1"] and glow_at(tab, point(1, 450)) > 220
+
+  drag(tab, level)
+  tab.press_in("Glow", "enter")
+  tab.pointer_up()
+  draw(tab, [point(0, -200)])
+  expect kinds(tab) == [:glow, :crisp, :crisp, :glow]
+}
+
+test "a crisp line melts, and its picture is the same to the byte when the sun returns" {
+  set_time_limit(2m)
+  tab = arrive()
+  draw(tab, level)
+  glowing = tally(tab)
+  tab.click("Clear")
+  tab.click("Crisp")
+  draw(tab, level)
+  expect tally(tab) == glowing and glowing == ["4", "4"]
+  at_noon = saved(tab)
+  tab.type("Time of day", "900")
+  expect saved(tab) != at_noon
+  tab.type("Time of day", "720")
+  expect saved(tab) == at_noon
+}
+
+test "Undo, Redo and a reload keep each stroke's kind" {
+  tab = arrive()
+  draw_mixed(tab)
+  tab.press("ctrl+z")
+  expect kinds(tab) == [:glow]
+  tab.click("Glow")
+  tab.click("Redo")
+  tab.reload()
+  settle()
+  expect kinds(tab) == [:glow, :crisp] and glow_at(tab, point(2, -100)) == 0
+  expect not tab.is_disabled("Make all crisp") and not tab.is_disabled("Make all glow")
+}
+
+test "a link opens a mixed drawing, and making it all crisp is one step" {
+  set_time_limit(2m)
+  tab = arrive()
+  draw_mixed(tab)
+  tab.click("Copy a link")
+  (_, fragment) = (tab.copied() else "").cut('#')
+  mixed = saved(tab)
+  friend = arrive("/#{fragment else ""}")
+  expect kinds(friend) == [:glow, :crisp] and saved(friend) == mixed
+
+  friend.click("Make all crisp")
+  expect kinds(friend) == [:crisp, :crisp] and friend.is_disabled("Make all crisp")
+  expect saved(friend) != mixed
+  friend.click("Undo")
+  expect kinds(friend) == [:glow, :crisp] and friend.is_disabled("Undo") and saved(friend) == mixed
+}
+
+test "the heart is the same to the byte once it has been crisp and back" {
+  set_time_limit(2m)
+  tab = arrive()
+  tab.click("Heart")
+  before = saved(tab)
+  expect tab.is_disabled("Make all glow")
+  tab.click("Make all crisp")
+  expect saved(tab) != before
+  tab.click("Make all glow")
+  expect saved(tab) == before
+}
+
+test "converting works by keyboard, and leaves the sun and the choice alone" {
+  tab = arrive()
+  tab.type("Time of day", "900")
+  tab.press_in("Make all crisp", "enter")
+  settle()
+  expect kinds(tab) == List.filled(4, Kind.crisp) and choice(tab) == ["Glow"]
+  tab.press_in("Crisp", "space")
+  tab.press_in("Make all glow", "space")
+  settle()
+  expect kinds(tab) == List.filled(4, Kind.glow) and choice(tab) == ["Crisp"]
+  tab.press("ctrl+z")
+  expect kinds(tab) == List.filled(4, Kind.crisp) and tab.value("Time of day") == "900"
+}
+
+test "there's nothing to convert on an empty floor" {
+  tab = arrive()
+  tab.click("Clear")
+  expect tab.is_disabled("Make all crisp") and tab.is_disabled("Make all glow")
+}
+
+test "a finger can choose and convert on a phone" {
+  tab = arrive()
+  tab.resize(340, 700)
+  tab.tap("Crisp")
+  draw(tab, [point(0, 0)])
+  expect kinds(tab) == [:crisp]
+  tab.tap("Make all glow")
+  expect kinds(tab) == [:glow] and not tab.overflows_horizontally(css("html"))
+}
