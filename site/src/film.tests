@@ -1,8 +1,10 @@
 import ./arc { Arc }
+import ./examples { Example }
 import ./plan { plan }
 import ./plane { point, rotated }
 import ./rays { ray_from }
 import ./shapes { round }
+import ./stroke { Kind, Stroke }
 import ./sun
 import ./tracery { Chain, chain_of }
 
@@ -71,4 +73,40 @@ fn peak_of(length: F64, lead: F64) -> F64 {
 test "arcs of any length and turn glow about as brightly as one another" {
   peaks = [peak_of(40, 0.12), peak_of(40, 0.45), peak_of(170, 0.05), peak_of(170, 0.45)]
   expect peaks.all(peak => peak > 0.8 and peaks.all(other => other < 1.2 * peak))
+}
+
+// The most light across each of many places on a drawing's arcs, once it's exposed, dimmest first.
+fn peaks_along(strokes: [Stroke], kind: Kind) -> List<F64> {
+  pieces = plan(strokes.map(drawn => chain_of(drawn.made(kind))))
+  var film = Film(900)
+  for piece in pieces {
+    for ray in rays.trace(piece.mirror, sun.light_at(sun.noon)) { film.expose(ray) }
+  }
+
+  gain = gain_for(pieces.sum(piece => piece.mirror.noon_light))
+  var peaks = List<F64>()
+  for piece in pieces {
+    for step in 0..=20 {
+      fraction = F64(step) / 20.0
+      (place, across) = (piece.arc.at(fraction), piece.arc.tangent(fraction).perpendicular())
+      lights = List.filled_by(9, i => film.light_at(place + across * F64(i - 4) * 0.7))
+      peaks.push(gain * (lights.max() else 0.0))
+    }
+  }
+
+  peaks.sort_with((a, b) => a < b)
+  peaks
+}
+
+test "a crisp line is lit from end to end, and about as brightly as a glowing one" {
+  strokes: List<Stroke> = each(
+    [Stroke.through([point(-200, 0), point(200, 0)])],
+    [Stroke.through([point(0, -150), point(0, 150)])],
+    [Stroke.through([point(-60, 0), point(60, 40)])],
+    Example.swan.strokes(),
+    Example.heart.strokes(),
+  )
+  (glowing, crisp) = (peaks_along(strokes, :glow), peaks_along(strokes, :crisp))
+  expect 0.8 < crisp[crisp.size / 2] / glowing[glowing.size / 2] < 1.25
+  expect crisp[0] > 0.6
 }

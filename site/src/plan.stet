@@ -89,7 +89,7 @@ fn place_mirror(arc: Arc, kind: Kind, edit floor: Crowding) -> Mirror {
 
   best = if kind == :crisp { choose_close(arc) } else { choose(arc, floor) }
   for place in line_of(arc, best, outline_steps) { floor.reserve(place, 36.0, 5.0) }
-  strip = Mirror(line_of(arc, best, facets_for(arc)), light_for(arc))
+  strip = Mirror(line_of(arc, best, facets_for(arc)), light_for(arc, kind))
   if kind == :glow or not strip.fits { return strip }
   strip.with_screen(screen_for(strip, as_lit(arc, best.is_reversed)))
 }
@@ -187,4 +187,9 @@ fn facets_for(arc: Arc) -> Size { 120 + (arc.turn().abs() * 360.0).to_int_clampe
 
 // A caustic's brightness goes as its light over the root of its length times its turn. So with this
 // much light, every arc glows about as brightly as the next. A dot gets more, so that it's noticed.
-fn light_for(arc: Arc) -> F64 { (max(arc.length(), 24.0) * arc.turn().abs()).sqrt() }
+fn light_for(arc: Arc, kind: Kind) -> F64 {
+  light = (max(arc.length(), 24.0) * arc.turn().abs()).sqrt()
+
+  // A glowing line is also lit by the flare of its other arcs, which a crisp one has to make up for.
+  if kind == :crisp { light * 1.2 } else { light }
+}
