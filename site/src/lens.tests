@@ -3,7 +3,9 @@ import ./plan { plan }
 import ./plane { point }
 import ./stroke { Stroke }
 import ./tracery
-import ./visitor { along_wall, arrive, draw, glow_at, mark_at, point_at, smile, smile_middle }
+import ./visitor {
+  along_wall, arrive, draw, fitting_at, glow_at, mark_at, point_at, smile, smile_middle,
+}
 
 with test_tabs
 
@@ -67,4 +69,21 @@ test "a mirror that can't fit isn't drawn in silver" {
   line = plan([tracery.chain_of(Stroke.through(along_wall))])[0].mirror.line
   colors = List.filled_by(8, i => mark_at(tab, line[i * line.size / 8]))
   expect colors.any(color => color.a > 0) and colors.all(color => color.r >= color.b)
+}
+
+test "the stage shows a crisp mirror and its screen under the light, unless they're hidden" {
+  tab = arrive()
+  tab.click("Crisp")
+  draw(tab, smile)
+  strip = plan([tracery.chain_of(Stroke.through(smile, kind: :crisp))])[0].mirror
+  plate = strip.screen else panic("it should fit")
+  (on_mirror, on_screen) = (strip.line[300], plate.from.mix(plate.to, 0.5))
+  expect [-1.0, 0.0, 1.0].any(y => fitting_at(tab, on_mirror + point(0, y)).b > 120)
+  expect fitting_at(tab, on_screen).a == 255 and fitting_at(tab, on_screen).b < 80
+  expect mark_at(tab, on_mirror).a == 0 and mark_at(tab, on_screen).a == 0
+  expect tab.is_visible(css("#fittings + #light"))
+
+  tab.click("Show mirrors")
+  expect fitting_at(tab, on_mirror).a == 0 and fitting_at(tab, on_screen).a == 0
+  expect glow_at(tab, smile_middle) > 220
 }

@@ -1,5 +1,5 @@
-// Paints what lies over the light: mirrors, chalk, and marks on arcs that have no room for a
-// mirror.
+// Paints mirrors, screens, chalk, and marks on arcs that have no room for a mirror. Crisp mirrors
+// and their screens lie under the light, and the rest over it.
 import browser
 import ./mirror { Mirror }
 import ./motion
@@ -7,10 +7,12 @@ import ./paint { Pen }
 import ./plan { Piece }
 import ./plane { Point, point }
 import ./rays
+import ./screen { Screen }
 import ./sun
 import ./vault
 
 const silver = "rgb(170 200 226 / 0.6)"
+const slate = "rgb(132 128 124)"
 const chalk = "rgb(222 228 236 / 0.85)"
 const faint_chalk = "rgb(222 228 236 / 0.4)"
 const warning = "#ff6b6b"
@@ -41,17 +43,41 @@ pub fn paint_pieces(pen: Pen, pieces: [Piece], time: sun.Time, built: F64, shows
 }
 
 fn paint_mirrors(pen: Pen, pieces: [Piece], time: sun.Time, built: F64) {
-  // A thicket of mirrors is fainter, so that it doesn't hide the drawing.
-  pen.global_alpha = min((30.0 / F64(pieces.size + 1)).sqrt(), 1.0)
+  pen.global_alpha = opacity_for(pieces)
   for i, piece in pieces {
     share = motion.share_done(i, built)
-    if not piece.mirror.fits { continue }
+    if piece.kind == :crisp or not piece.mirror.fits { continue }
     if share == 1.0 { paint_sunbeams(pen, piece.mirror, time) }
     paint_mirror(pen, motion.first_part(thinned(piece.mirror.line), share))
   }
 
   pen.global_alpha = 1
 }
+
+// These stand right on the line, so painting them over its light would cut it to pieces. They get no
+// sunbeams, which would be far longer than they are.
+pub fn paint_crisp_fittings(pen: Pen, pieces: [Piece], built: F64) {
+  pen.global_alpha = opacity_for(pieces)
+  for i, piece in pieces {
+    (plate, share) = (piece.mirror.screen else continue, motion.share_done(i, built))
+    if share == 0.0 { continue }
+    paint_screen(pen, plate, slate)
+    paint.line(pen, motion.first_part(thinned(piece.mirror.line), share), silver, 1.7)
+  }
+
+  pen.global_alpha = 1
+}
+
+// The floor is all but black too, so a plate needs a rim to be seen.
+pub fn paint_screen(pen: Pen, plate: Screen, rim: Str) {
+  pen.line_cap = :square
+  paint.line(pen, [plate.from, plate.to], rim, 4.5)
+  paint.line(pen, [plate.from, plate.to], "#000", 2.5)
+  pen.line_cap = :round
+}
+
+// A thicket of mirrors is fainter, so that it doesn't hide the drawing.
+fn opacity_for(pieces: [Piece]) -> F64 { min((30.0 / F64(pieces.size + 1)).sqrt(), 1.0) }
 
 // A few of the traced rays, on the last of their way down from the roof to a mirror.
 fn paint_sunbeams(pen: Pen, strip: Mirror, time: sun.Time) {

@@ -173,7 +173,7 @@ view Workings() {
       <p class="story">"There are no rays yet. Draw something first."</p>
     } else {
       <p class="muted">
-        "The bright curve in a sunlit mug is a caustic, where reflected rays crowd together. So is every line here. Your stroke is cut into arcs that bend one way, and each gets one mirror, hung at its own height under a slit in the roof."
+        "The bright curve in a sunlit mug is a caustic, where reflected rays crowd together. So is every line here. Your stroke is cut into arcs that bend one way, and each gets one mirror, hung at its own height under a slit in the roof. A crisp arc’s mirror stands close, and a black screen stops its light just past the arc."
       </p>
     }
   </section>

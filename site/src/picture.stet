@@ -41,6 +41,7 @@ fn compose(light: HTMLCanvasElement, pieces: [Piece], time: sun.Time) -> HTMLCan
   paint.disc(pen, point(0, 0), stage_width, paint.earth)
   masonry.paint_vault(pen)
   dial.paint_track(pen)
+  if lens.shows_mirrors { marks.paint_crisp_fittings(pen, pieces, F64.infinity()) }
 
   pen.global_composite_operation = :screen
   pen.draw_image(light, -vault.radius, -vault.radius, 2.0 * vault.radius, 2.0 * vault.radius)

@@ -1,4 +1,5 @@
 import test_tabs { BrowserTab, TestColor, wait }
+import ./examples { Example }
 import ./photo { Photo }
 import ./plan { plan }
 import ./plane { Point }
@@ -127,4 +128,34 @@ test "there's nothing to save or share from an empty floor" {
   tab = arrive()
   tab.click("Clear")
   expect tab.is_disabled("Save a picture") and tab.is_disabled("Copy a link")
+}
+
+test "crisp mirrors and screens show in the picture, look different, and never dim a line" {
+  set_time_limit(2m)
+  tab = arrive()
+  tab.click("Make all crisp")
+  shown = Photo(saved(tab))
+  tab.click("Show mirrors")
+  hidden = Photo(saved(tab))
+  pieces = plan(Example.swan.strokes().map(drawn => tracery.chain_of(drawn.made(:crisp))))
+  plates = pieces.filter_map(piece => piece.mirror.screen)
+
+  var silver = 0, rim = 0
+  for y in 0..1400 {
+    for x in 0..1400 {
+      (color, before, place) = (shown.color_at(x, y), hidden.color_at(x, y), place_of(x, y))
+      if color == before { continue }
+
+      // A black plate hides the stone that's under it, and nothing more.
+      expect color.r >= before.r - reddest_stone - 1
+      on_screen = plates.any(plate => plane.distance_to_line(place, [plate.from, plate.to]) < 4.5)
+      on_mirror = pieces.any(piece => plane.distance_to_line(place, piece.mirror.line) < 2.5)
+      expect on_screen or on_mirror
+      if color.b > color.r + 20 { silver += 1 }
+      if not on_mirror and color.b > before.b + 30 { rim += 1 }
+      expect on_mirror or color.b <= color.r + 6
+    }
+  }
+
+  expect silver > 500 and rim > 500
 }

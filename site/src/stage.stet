@@ -1,4 +1,4 @@
-// The vault, as three canvases: the stones, the light on them, and the marks over that.
+// The vault, as four canvases: the stones, the crisp mirrors and screens on them, the light, and the marks over that.
 import browser
 import ./dial
 import ./glow
@@ -13,6 +13,7 @@ import ./workings
 
 pub view Stage() {
   var stones_canvas: HTMLCanvasElement? = none
+  var fittings_canvas: HTMLCanvasElement? = none
   var light_canvas: HTMLCanvasElement? = none
   var marks_canvas: HTMLCanvasElement? = none
 
@@ -32,6 +33,14 @@ pub view Stage() {
     pen = paint.begin(canvas, @pixels) else return
     masonry.paint_vault(pen)
     dial.paint_track(pen)
+  }
+
+  task paint_fittings {
+    restart on @fittings_canvas, @pixels, studio.current, studio.built, lens.shows_mirrors
+
+    canvas = @fittings_canvas else return
+    pen = paint.begin(canvas, @pixels) else return
+    if lens.shows_mirrors { marks.paint_crisp_fittings(pen, studio.pieces, studio.built) }
   }
 
   task paint_light {
@@ -71,6 +80,7 @@ pub view Stage() {
     on.contextmenu={hand.hold_off_menu(event)}
   >
     <canvas id="stones" on.mount={@stones_canvas = element}></canvas>
+    <canvas id="fittings" on.mount={@fittings_canvas = element}></canvas>
     <canvas id="light" on.mount={@light_canvas = element}></canvas>
     <canvas id="marks" on.mount={@marks_canvas = element}></canvas>
     if hand.chalk.is_empty() and studio.current.is_empty() {

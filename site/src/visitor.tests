@@ -68,6 +68,11 @@ pub fn mark_at(tab: BrowserTab, place: Point) -> TestColor {
   tab.color_at(css("#marks"), pixel.x, pixel.y)
 }
 
+pub fn fitting_at(tab: BrowserTab, place: Point) -> TestColor {
+  pixel = on_stage(tab, place)
+  tab.color_at(css("#fittings"), pixel.x, pixel.y)
+}
+
 // The numbers of arcs and of mirrors.
 pub fn tally(tab: BrowserTab) -> List<Text> { tab.texts(css(".tally dd"))[..2].map(text => text) }
 
