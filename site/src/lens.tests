@@ -87,3 +87,21 @@ test "the stage shows a crisp mirror and its screen under the light, unless they
   expect fitting_at(tab, on_mirror).a == 0 and fitting_at(tab, on_screen).a == 0
   expect glow_at(tab, smile_middle) > 220
 }
+
+test "a followed crisp ray is drawn as far as its screen at noon, and to the wall at 15:00" {
+  tab = arrive()
+  tab.click("Crisp")
+  draw(tab, [point(-60, 0), point(60, 0)])
+  tab.click("Show mirrors")
+  tab.click("Follow one ray")
+  expect story(tab).ends_with("grazes the arc. Its path ends on the screen.")
+  expect [-3.0, -2.0, -1.0].all(y => mark_at(tab, point(80, y)).a == 0)
+  expect mark_at(tab, point(62.5, -8)).a == 255
+
+  // Its facet now faces the sun, so it goes back up and to the right.
+  tab.type("Time of day", "900")
+  expect story(tab).ends_with("misses its mark.")
+  expect List
+    .filled_by(9, i => mark_at(tab, point(230.0 + F64(i), -304)))
+    .any(color => color.a > 150)
+}

@@ -55,5 +55,6 @@ fn Probe.fate(self) -> Text {
   miss = plane.distance_to_line(@target, [ray.bounce.at, ray.end()])
   ending = if miss < 0.3 { "grazes the arc" } else { "misses its mark" }
   (before, after) = (ray.bounce.angle_in().to_fixed(1), ray.bounce.angle_out().to_fixed(1))
-  "This ray comes in at {before}° to the normal, leaves at {after}°, and {ending}."
+  stop = if @path.any(leg => leg.ends_on_screen) { " Its path ends on the screen." } else { "" }
+  "This ray comes in at {before}° to the normal, leaves at {after}°, and {ending}.{stop}"
 }

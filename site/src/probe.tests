@@ -45,3 +45,31 @@ test "the story gives the ray's own angles, and not always 45°" {
       ?.story()
     == "Arc 1 bends left. This ray comes in at 30.0° to the normal, leaves at 30.0°, and grazes the arc."
 }
+
+test "a crisp ray's story says that it ends on the screen, when it does and not otherwise" {
+  pieces = plan([tracery.chain_of(shapes.crisp_line(point(-200, 0), point(200, 0)))])
+  for stop in 0..pieces.size * stops_an_arc {
+    expect at_stop(pieces, stop, sun.noon)
+        ?.story()
+        .ends_with("grazes the arc. Its path ends on the screen.")
+      == true
+
+    later = at_stop(pieces, stop, 15 * 60) else panic("every stop has a probe")
+    expect later.story().ends_with("misses its mark.")
+    expect later.path.last()?.end().length().is_near(500.0, 1e-6) == true
+  }
+
+  // So near noon, a ray misses its mark and still meets the screen.
+  expect at_stop(pieces, 7, sun.noon + 5)
+      ?.story()
+      .ends_with("misses its mark. Its path ends on the screen.")
+    == true
+}
+
+test "it says so too if the ray strikes its mirror again on the way" {
+  pieces = plan([tracery.chain_of(shapes.crisp_line(point(0, 0), point(-11, -160)))])
+  probes =
+    List.filled_by(stops_an_arc, stop => at_stop(pieces, stop, sun.noon) else panic("no probe"))
+  expect probes.any(followed => followed.path.size > 1)
+  expect probes.all(followed => followed.story().ends_with("Its path ends on the screen."))
+}

@@ -1,5 +1,6 @@
 // Paints how a drawing was cut into arcs, and the path of one ray.
 import browser
+import ./marks
 import ./paint { Pen }
 import ./plan { Piece }
 import ./plane { Point, angle_between }
@@ -28,9 +29,9 @@ pub fn paint_arcs(pen: Pen, pieces: [Piece]) {
 }
 
 pub fn paint_probe(pen: Pen, pieces: [Piece], followed: Probe) {
-  if followed.fits {
-    paint.line(pen, pieces[followed.piece_index].mirror.line, "#e4f2ff", 4)
-  }
+  strip = pieces[followed.piece_index].mirror
+  if followed.fits { paint.line(pen, strip.line, "#e4f2ff", 4) }
+  if strip.screen is some(plate) { marks.paint_screen(pen, plate, ray_color) }
 
   if followed.path.first() is some(first) {
     bounce = first.bounce
