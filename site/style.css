@@ -75,7 +75,7 @@ main > header p { margin: 0; color: var(--muted-foreground) }
 .kinds .segmented { margin-inline-end: auto }
 .kinds > button { padding-inline: 0.4rem }
 .examples { display: flex; flex-wrap: wrap; align-items: baseline; justify-content: space-between }
-.examples button { padding-inline: 0.5rem; color: var(--gold) }
+.examples button { padding-inline: 0.35rem; color: var(--gold) }
 
 .hour { display: flex; align-items: baseline; justify-content: space-between; gap: 0.5rem }
 .hour strong { font: 1.5rem var(--font-heading); font-variant-numeric: lining-nums; color: var(--gold) }

@@ -8,10 +8,12 @@ pub table Example | label: Str {
   fish            | "Fish"
   moon            | "Moon"
   spiral          | "Spiral"
+  hello           | "Hello"
 }
 
 // Each line is a stroke along cubic Bézier curves. As in an SVG path, it has a start, and then two
-// control points and an end for each curve. A start by itself is a dot.
+// control points and an end for each curve. A start by itself is a dot, and two knots are a ruled
+// line.
 const swan = """
   -275,-135 -235,-160 -235,-250 -150,-250 -60,-250 -45,-165 -90,-90 -130,-25 -150,45 -80,50
   -275,-135 -230,-130 -205,-150 -180,-172 -140,-205 -105,-170 -135,-120 -180,-50 -250,10 -222,105
@@ -38,6 +40,21 @@ const moon = """
   235,-30
   """
 
+const hello = """
+  -385,-100 -385,100
+  -385,0 -275,0
+  -275,-100 -275,100
+  -210,-100 -210,100
+  -115,-100 -210,-100
+  -130,0 -210,0
+  -115,100 -210,100
+  -50,-100 -50,100
+  30,100 -50,100
+  95,-100 95,100
+  175,100 95,100
+  325,-100 280,-100 255,-55 255,0 255,55 280,100 325,100 370,100 395,55 395,0 395,-55 370,-100 325,-100
+  """
+
 pub fn Example.strokes(self) -> List<Stroke> {
   match self {
     :swan => swan.lines().map(curve)
@@ -45,6 +62,7 @@ pub fn Example.strokes(self) -> List<Stroke> {
     :fish => fish.lines().map(curve)
     :moon => moon.lines().map(curve)
     :spiral => [Stroke.through(List.filled_by(400, i => on_spiral(F64(i) * 0.04)))]
+    :hello => hello.lines().map(path => curve(path).made(:crisp))
   }
 }
 
@@ -55,7 +73,7 @@ fn curve(path: Str) -> Stroke {
   var places: List<Point> = [knots[0]]
   for from in 0..knots.size - 1 by 3 {
     for step in 1..=100 {
-      places.push(on_curve(knots[from..from + 4], F64(step) / 100.0))
+      places.push(on_curve(knots[from..min(from + 4, knots.size)], F64(step) / 100.0))
     }
   }
 

@@ -2,7 +2,9 @@ import test_tabs { BrowserTab, css, open_blank_tab }
 import ./examples { Example }
 import ./plane { point }
 import ./tracery
-import ./visitor { arrive, drag, draw, glow_at, settle, smile, smile_middle, traced_swan }
+import ./visitor {
+  arrive, drag, draw, glow_at, settle, smile, smile_middle, tally, traced_hello, traced_swan,
+}
 
 with test_tabs
 
@@ -50,4 +52,20 @@ test "a visitor who wants less motion still gets the light, and the sun's return
   tab.type("Time of day", "900")
   draw(tab, smile)
   expect tab.value("Time of day") == "720" and glow_at(tab, smile_middle) > 220
+}
+
+test "the stage and its draft show the traced light of a crisp drawing too" {
+  set_time_limit(2m)
+  tab = arrive()
+  tab.click("Hello")
+  settle()
+  expect tally(tab)[0] == tally(tab)[1] and tab.texts(css(".misfits")).join("") == ""
+  expect_light(tab, traced_hello(720))
+  tab.type("Time of day", "750")
+  settle()
+  expect_light(tab, traced_hello(750))
+
+  // A draft has one in two of its rays.
+  drag(tab, [point(278, -481.5), point(0, -556)])
+  expect_light(tab, traced_hello(720, size: 500, stride: 2), size: 500)
 }

@@ -54,8 +54,8 @@ fn paint_mirrors(pen: Pen, pieces: [Piece], time: sun.Time, built: F64) {
   pen.global_alpha = 1
 }
 
-// These stand right on the line, so painting them over its light would cut it to pieces. They get no
-// sunbeams, which would be far longer than they are.
+// These stand right on the line, so painting them over its light would cut it to pieces. They get
+// no sunbeams, which would be far longer than they are.
 pub fn paint_crisp_fittings(pen: Pen, pieces: [Piece], built: F64) {
   pen.global_alpha = opacity_for(pieces)
   for i, piece in pieces {

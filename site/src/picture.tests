@@ -6,7 +6,8 @@ import ./plane { Point }
 import ./stroke { Stroke }
 import ./tracery
 import ./visitor {
-  along_wall, arrive, drag, draw, is_warning, mark_at, on_badge, saved, settle, smile, traced_swan,
+  along_wall, arrive, drag, draw, is_warning, mark_at, on_badge, saved, settle, smile, traced_hello,
+  traced_swan,
 }
 
 with test_tabs
@@ -41,11 +42,17 @@ const reddest_stone = 12
 
 test "all over the floor, the picture shows the light that's traced for its hour and no other" {
   set_time_limit(2m)
-  time = each(720, 840)
+  (time, is_crisp) = (each(720, 840), each(false, true))
   tab = arrive()
+  if is_crisp {
+    tab.click("Hello")
+    settle()
+  }
+
   tab.click("Show mirrors")
   tab.type("Time of day", "{time}")
-  (photo, traced) = (Photo(saved(tab)), traced_swan(time))
+  photo = Photo(saved(tab))
+  traced = if is_crisp { traced_hello(time) } else { traced_swan(time) }
   for y in 0..1400 by 2 {
     for x in 0..1400 by 2 {
       place = place_of(x, y)

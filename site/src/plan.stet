@@ -190,6 +190,7 @@ fn facets_for(arc: Arc) -> Size { 120 + (arc.turn().abs() * 360.0).to_int_clampe
 fn light_for(arc: Arc, kind: Kind) -> F64 {
   light = (max(arc.length(), 24.0) * arc.turn().abs()).sqrt()
 
-  // A glowing line is also lit by the flare of its other arcs, which a crisp one has to make up for.
+  // A glowing line is also lit by the flare of its other arcs, which a crisp one has to make up
+  // for.
   if kind == :crisp { light * 1.2 } else { light }
 }

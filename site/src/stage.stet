@@ -1,4 +1,5 @@
-// The vault, as four canvases: the stones, the crisp mirrors and screens on them, the light, and the marks over that.
+// The vault, as four canvases: the stones, the crisp mirrors and screens on them, the light, and
+// the marks over that.
 import browser
 import ./dial
 import ./glow

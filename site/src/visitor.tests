@@ -98,6 +98,10 @@ pub fn traced_swan(time: sun.Time, size: Size = 900, stride: Int = 1) -> List<u8
   traced_light(plan(Example.swan.strokes().map(tracery.chain_of)), time, size, stride)
 }
 
+pub fn traced_hello(time: sun.Time, size: Size = 900, stride: Int = 1) -> List<u8> {
+  traced_light(plan(Example.hello.strokes().map(tracery.chain_of)), time, size, stride)
+}
+
 // This stroke is one arc, with no room for its mirror. The badge that marks it covers `on_badge`.
 pub const along_wall: List<Point> = [point(-50, -488), point(0, -492), point(50, -488)]
 pub const on_badge = point(0, -484)
