@@ -6,6 +6,7 @@
 import ./mirror { Facet, Mirror }
 import ./plane { Direction, Point }
 import ./reflection { Bounce }
+import ./screen
 import ./vault
 
 // Light that skims along a mirror could bounce on for a long time, and after this it's absorbed.
@@ -46,10 +47,12 @@ spec fn Ray.reaches_wall(self) -> Bool {
   identical(@length, vault.distance_to_wall(@bounce.at, @bounce.outgoing))
 }
 
-// The ray goes no further than its mirror's screen, and is said to end on that only if it does.
+// The ray doesn't pass through its mirror's screen, and is said to end on that only if it does.
 spec fn Ray.heeds_screen_of(self, strip: Mirror) -> Bool {
-  if screen_ahead(strip, @bounce) is some(distance) {
-    if @ends_on_screen { @length == distance } else { @length < distance }
+  (at, way) = (@bounce.at, @bounce.outgoing)
+  if strip.screen is some(plate) {
+    not plate.is_passed(at, way, @length)
+      and (not @ends_on_screen or plate.is_met(at, way, @length))
   } else {
     not @ends_on_screen
   }
@@ -66,7 +69,7 @@ pub fn trace(strip: Mirror, sunlight: Direction, stride: Int = 1) -> List<Ray> {
       or (i > 0 and ray.takes_over_from(result[i - 1], strip))
   }
 
-  // None passes through the mirror's screen.
+  // None passes through the mirror's screen, or is stopped by it anywhere else.
   claim every ray in result { ray.heeds_screen_of(strip) }
 
   // With none skipped, each facet sends its light once.
@@ -114,13 +117,9 @@ pub fn path_from(strip: Mirror, facet: Facet, sunlight: Direction, weight: F64 =
 
     hit = first_hit(strip, bounce.at, bounce.outgoing)
     length = hit?.distance else vault.distance_to_wall(bounce.at, bounce.outgoing)
-    if screen_ahead(strip, bounce) is some(distance) and not (length < distance) {
-      path.push(Ray { bounce, length: distance, light, ends_on_screen: true })
-      break
-    }
-
-    ray = Ray { bounce, length, light, ends_on_screen: false }
+    ray = ray_up_to(length, strip, bounce, light)
     path.push(ray)
+    if ray.ends_on_screen { break }
     normal = hit?.normal else break
     bounce = Bounce(ray.end(), bounce.onward(), normal)
   }
@@ -128,8 +127,22 @@ pub fn path_from(strip: Mirror, facet: Facet, sunlight: Direction, weight: F64 =
   path
 }
 
-fn screen_ahead(strip: Mirror, bounce: Bounce) -> F64? {
-  (try strip.screen).distance_from(bounce.at, bounce.outgoing)
+// The ray that goes this far from a bounce, unless it meets the mirror's screen first.
+fn ray_up_to(length: F64, strip: Mirror, bounce: Bounce, light: F64) -> Ray {
+  claim result.heeds_screen_of(strip)
+  claim identical(result.bounce, bounce) and identical(result.light, light)
+  claim if result.ends_on_screen {
+    not (length < result.length)
+  } else {
+    identical(result.length, length)
+  }
+
+  whole = Ray { bounce, length, light, ends_on_screen: false }
+  plate = strip.screen else return whole
+  proof screen.stops_light(plate, bounce.at, bounce.outgoing, length)
+  distance = plate.distance_from(bounce.at, bounce.outgoing) else return whole
+  proof screen.stops_light(plate, bounce.at, bounce.outgoing, distance)
+  if length < distance { whole } else { Ray { ..whole, length: distance, ends_on_screen: true } }
 }
 
 fn is_shaded(strip: Mirror, facet: Facet, sunlight: Direction) -> Bool {
