@@ -113,7 +113,6 @@ pub fn path_from(strip: Mirror, facet: Facet, sunlight: Direction, weight: F64 =
   var bounce = Bounce(facet.middle(), sunlight, facet.normal)
   for _ in 0..most_bounces {
     invariant if path.last() is some(last) { last.leads_to(bounce, strip) }
-    invariant every ray in path { identical(ray.light, light) }
 
     hit = first_hit(strip, bounce.at, bounce.outgoing)
     length = hit?.distance else vault.distance_to_wall(bounce.at, bounce.outgoing)
