@@ -57,7 +57,7 @@ pub fn Mirror.new(take line: List<Point>, light: F64) -> Mirror {
 }
 
 pub fn Mirror.with_screen(take self, plate: Screen) -> Mirror {
-  require @fits
+  proved require @fits
   claim identical(result, Mirror { ..old self, screen: plate })
 
   Mirror { ..self, screen: plate }

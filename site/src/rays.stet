@@ -30,9 +30,9 @@ spec fn Ray.starts_on(self, facet: Facet, sunlight: Direction) -> Bool {
     and @bounce.normal == facet.normal.vector()
 }
 
-// The ray carries on with the light of the one before it.
+// The ray carries on with the light of the one before it, which no screen has stopped.
 spec fn Ray.takes_over_from(self, last: Ray, strip: Mirror) -> Bool {
-  identical(@light, last.light) and last.leads_to(@bounce, strip)
+  identical(@light, last.light) and last.leads_to(@bounce, strip) and not last.ends_on_screen
 }
 
 // The bounce is where the ray ends, takes its direction, and has the normal of a facet.
@@ -98,7 +98,6 @@ pub fn path_from(strip: Mirror, facet: Facet, sunlight: Direction, weight: F64 =
 
   // The screen ends whatever meets it.
   claim every ray in result { ray.heeds_screen_of(strip) }
-  claim every i in 1..result.size { not result[i - 1].ends_on_screen }
 
   // Other light goes on to the wall, unless it has bounced four times.
   claim result.size <= 4
