@@ -70,9 +70,10 @@ pub fn paint_crisp_fittings(pen: Pen, pieces: [Piece], built: F64) {
 
 // The floor is all but black too, so a plate needs a rim to be seen.
 pub fn paint_screen(pen: Pen, plate: Screen, rim: Str) {
-  pen.line_cap = :square
+  inset = (plate.to - plate.from).normalize_or_zero()
+  pen.line_cap = :butt
   paint.line(pen, [plate.from, plate.to], rim, 4.5)
-  paint.line(pen, [plate.from, plate.to], "#000", 2.5)
+  paint.line(pen, [plate.from + inset, plate.to - inset], "#000", 2.5)
   pen.line_cap = :round
 }
 
