@@ -48,6 +48,8 @@ optics alone.
 - A glowing piece is marked if its mirror can't stand 50 units back, even where a nearer one would fit.
   So a glowing tap is marked on a tenth of the floor, near the wall. A mirror that light only skims may
   lie within a unit of its own arc.
+- A crisp line that's a few degrees off upright often gets a mirror that light only skims, since that's
+  the nearer. The line's top end is then faint. A crisp curve has a small fan of light outside each arc.
 - An arc gets 120 to 840 rays, so a lone one has only hundreds.
 - A link that's been cut short may open as part of the drawing, with no warning.
 
@@ -57,16 +59,27 @@ optics alone.
 - Proved: every ray leaves its bounce at the angle at which it arrived, on the other side of the
   normal, to within 1e-12. That normal is one of its mirror's facets', and is square to that facet.
 - Proved: a traced ray either starts in the middle of a facet with the sun's direction, or takes over
-  the place, direction and light of the ray before it. The light goes on to the wall unless it has
-  bounced four times, and never bounces more. Unless it's asked to skip facets, as for a draft, the
-  tracer sends light once from each one that it finds sunlit. Only the tracer can make a ray.
+  the place, direction and light of the ray before it. The light goes on to the wall unless it ends on
+  its screen or has bounced four times, and never bounces more. Unless it's asked to skip facets, as for
+  a draft, the tracer sends light once from each one that it finds sunlit. Only the tracer can make a ray.
 - The proofs stop at finding what a ray strikes. That a later bounce lies on the mirror, and that no
   facet or shadow is missed, is tested against a plain tracer that searches every facet. The real one
   takes a shortcut that needs each mirror to be hollow, which is only tested too.
 - Tested: where the sun is, how far off the wall is, that a mug's rays make the curve they should, and
   that a ray lights its own path evenly and nothing else. Pixels of the stage, its draft and the saved
-  picture are compared with the traced light of the swan. Showing the mirrors changes a saved picture
-  only near them.
+  picture are compared with the traced light of the swan and of Hello. Showing the mirrors changes a
+  saved picture only near them and their screens, and crisp ones never dim the light.
+
+**No ray passes through its own mirror's screen, and a screen ends a ray only where they meet.**
+- Proved: at any hour and after any bounce, no traced ray goes between the ends of its mirror's screen
+  and comes out on the other side. One that the screen ends has reached it, and goes no further. Both
+  allow for rounding, and take the ray and the screen to be in or near the vault, which is only tested.
+- Proved: each crisp mirror that fits has a screen, and no other mirror has one.
+- Tested: where a screen stands, how wide it is, that the wall cuts it short, that it casts no shadow,
+  and that other mirrors' light passes it.
+
+**A drawing with no crisp stroke is lit exactly as before.** This is only tested, by checksums of one
+old link's light at three hours. The old examples' saved pictures were also compared once, by hand.
 
 **A stroke is split wherever it changes its direction of bend.**
 - Proved: unless a stroke is only a tap, its smoothed lines run from one end of it to the other, with
@@ -81,15 +94,16 @@ optics alone.
 
 **Each piece gets exactly one mirror.**
 - Proved: a drawing's arcs are always those of its strokes, and the plan has every arc once, in order,
-  each with one mirror.
+  each with one mirror and its stroke's kind. Converting a drawing changes no stroke's points.
 - The proofs say nothing of a mirror's shape. It's tested that at noon each mirror's rays graze its
-  own arc from end to end, and that the page shows the plan of the current drawing.
+  own arc from end to end, that a crisp one is 8 units back and is the nearer of those that fit, and
+  that the page shows the plan of the current drawing.
 
 **Pieces whose mirrors can't fit in the vault are marked.**
 - Proved: a mirror counts as fitting exactly when all of its corners are inside the wall, and tracing
   one that doesn't fit gives no rays.
-- Proved: a piece gets a mirror that fits whenever its nearest one does, for light in either direction.
-  Working out that nearest mirror is only tested, by sliding arcs to the edge of where theirs fit.
+- Proved: a piece gets a mirror that fits whenever the nearest one of its kind does, for light in either
+  direction. Working out that nearest mirror is only tested, against a search for it.
 - Proved: once the mirrors are up, the code that paints the pieces marks each one that doesn't fit,
   whether or not mirrors are shown. It never marks another. This relies on Stet's experimental model
   of a page, and doesn't say which pieces that code is given or what a mark looks like.
@@ -122,6 +136,15 @@ time. No proof covers a call that panics or never ends.
   bows the way that it leans, or to the right if it's dead straight.
 - A glowing mirror has to stand at least 50 units back along its rays from the place that they light,
   give or take a tenth.
+- A crisp mirror's nearness is measured back along its rays. Where both are equally near, as for a
+  level line, the light runs the way that the stroke was drawn.
+- A screen stands 2.5 units past its arc, or less right by the wall, with 1.5 to spare on each side.
+  Rays that strike their mirror again on the way don't count toward its width.
+- A crisp mirror catches a fifth more light, to make up for the flare that its neighbors don't lend it.
+- Crisp mirrors and screens are painted under the light, and without the sunbeams that glowing mirrors
+  get. A screen has a gray rim, so that it shows on the dark floor.
+- A stroke keeps the kind that was chosen when it began. The choice isn't kept over a reload.
+- Converting the opening swan makes it the visitor's own, so the next stroke adds to it.
 - A stroke holds 600 points, and the vault 200 arcs. The page says so at either limit.
 - The browser's menu doesn't open during a stroke or a drag of the sun, so a finger may rest.
 - After some 50 quick changes, as when Ctrl+Z is held, the address lags by up to half a second, and a
@@ -129,13 +152,14 @@ time. No proof covers a call that panics or never ends.
 
 ## The code
 
-It's all in site/src, with each file's tests beside it. optics.tests has the plain tracer, and
-photo.tests reads a saved picture back. Commit what `stet prove` keeps in proofs/.
+It's all in site/src, with each file's tests beside it. optics.tests has the plain tracer,
+crisp.tests chooses and converts kinds on the page, and photo.tests reads a saved picture back. Commit
+what `stet prove` keeps in proofs/.
 
 | Job | Files |
 |-|-|
 | From a stroke to arcs | stroke, smoothing, spans, tracery, arc, drawing |
-| From an arc to a mirror | caustic, which has the math, and plan, crowding, mirror |
+| From an arc to a mirror | caustic, which has the math, and plan, crowding, mirror, screen |
 | From a mirror to light | sun, reflection, rays, film, probe |
 | The page's state | studio, sky, hand, lens, address |
 | Painting | glow, masonry, dial, marks, workings, picture |
