@@ -37,6 +37,22 @@ optics alone.
 - Undo, Redo, a reload and a link keep each stroke's kind. Links from before crisp strokes open as all
   Glow, and a drawing with no crisp stroke is lit exactly as it was then.
 
+## While a stroke is being drawn
+
+The line shines behind the pointer, in Glow and in Crisp, with a mouse, a pen or a finger.
+
+- It has the gold of a finished line, and is about as bright. It may be a little soft, and needn't match
+  the finished stroke exactly.
+- It keeps up with the hand, and stays lit while that rests. The last 40 units may still be chalk, and
+  the tip keeps its chalk dot.
+- When the hand lifts, it settles into the finished stroke without going dark or back to chalk.
+  Examples, links and "Make all" light up arc by arc.
+- What's already drawn stays lit, and its mirrors stay put. The counts change only when the hand lifts.
+- A half-drawn stroke is no part of the drawing. It's never in the address, a copied link, a saved
+  picture or Undo, and one that's dropped leaves no trace.
+- Once the hand has lifted and all is still, the drawing and its light owe nothing to how it shone.
+- A visitor who has asked for reduced motion sees chalk until the hand lifts.
+
 ## Its limits
 
 - Light passes through other mirrors, since each is said to hang at its own height.
