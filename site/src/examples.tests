@@ -1,7 +1,9 @@
+import crc
 import ./plan { plan }
 import ./rays
 import ./sun
 import ./tracery { chain_of }
+import ./visitor { traced_light }
 
 test "every mirror of every example fits" {
   example = Example.all[each(0..Example.all.size)]
@@ -24,4 +26,22 @@ test "at noon, there's a dark gap between each letter of Hello and the next" {
     expect lit.all(x => x > right_edge + 25.0)
     right_edge = lit.max() else panic("the letter is dark")
   }
+}
+
+// The sums were taken from the page as it was before a line shone while it was being drawn.
+test "each example has the same mirrors and light as it always had" {
+  set_time_limit(2m)
+  (example, mirrors, light) = each(
+    (Example.swan, 1914674991, 2179479196),
+    (Example.heart, 2768084525, 2571225364),
+    (Example.fish, 1357793916, 143432636),
+    (Example.moon, 687517932, 2193700397),
+    (Example.spiral, 4229919409, 2702551225),
+    (Example.hello, 3183185073, 1321132725),
+  )
+  pieces = plan(example.strokes().map(chain_of))
+  corners = pieces.flat_map(piece => piece.mirror.line)
+  outline = corners.map(at => "{at.x.to_fixed(6)},{at.y.to_fixed(6)}").join(" ")
+  expect Int(crc.crc32(0, outline)) == mirrors
+  expect Int(crc.crc32(0, traced_light(pieces, sun.noon))) == light
 }
