@@ -1,27 +1,20 @@
 // Paints the light. Its canvas shows a film of traced rays, and nothing else.
 import browser
+import ./draft
 import ./film { Film }
-import ./motion
 import ./paint
 import ./plan { Piece }
 import ./rays
 import ./sun
 
-// A draft is quick enough to make for every frame, and a sharp picture follows once all is still.
-const draft_size = 500
-const draft_rays = 3000
+// A sharp picture follows the draft once all is still.
 const sharp_size = 900
 const rays_between_pauses = 3000
 
 // Only the first `built` mirrors give light.
 pub fn paint_draft(canvas: HTMLCanvasElement, pieces: [Piece], time: sun.Time, built: F64) {
-  stride = plan.ray_count(pieces) / draft_rays + 1
-  var light = Film(draft_size)
-  for i, piece in pieces {
-    traced = rays.trace(piece.mirror, sun.light_at(time), stride)
-    for ray in motion.first_part(traced, motion.share_done(i, built)) { light.expose(ray) }
-  }
-
+  var light = draft.blank()
+  draft.expose(edit light, pieces, time, built)
   show(canvas, light, pieces)
 }
 
