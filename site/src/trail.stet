@@ -1,0 +1,54 @@
+// The mirrors that light a stroke while it's being drawn. They're never part of the drawing.
+//
+// Planning the whole stroke at each move would cut it afresh, so all its light would flicker, and a
+// long one would fall behind the hand. So it's planned a stretch at a time, as if each were a
+// stroke. Only the last stretch, the tip, is ever planned again.
+import ./draft
+import ./film { Film }
+import ./plan { Piece, plan }
+import ./plane
+import ./stroke { Stroke }
+import ./sun
+import ./tracery
+
+// A shorter tip would flash like a spark, so it gets no mirror yet.
+const least_tip = 20.0
+
+// This is about as long as a finished stroke's arcs, so the line flares about as much.
+const full_stretch = 110.0
+
+// The pieces reach the stroke's spot at `reached`. The first `kept` of them stop at `tip_from`, and
+// their noon light is on `kept_light`.
+pub type Trail {
+  pub readonly pieces: List<Piece> = [],
+  pub readonly reached: Int = 0,
+  tip_from: Int = 0,
+  kept: Int = 0,
+  kept_light: Film,
+}
+
+pub fn Trail.new() -> Trail { Trail { kept_light: draft.blank() } }
+
+// Catches up with its stroke, which may have grown since the last call.
+pub fn Trail.follow(edit self, drawn: Stroke) {
+  last = drawn.spots.size - 1
+  tip = Stroke { spots: drawn.spots[@tip_from..], kind: drawn.kind }
+  length = plane.length_of(tip.places())
+  if last == @reached or length < least_tip { return }
+
+  @pieces.truncate(@kept)
+  @pieces.append(plan([tracery.chain_of(tip)]))
+  @reached = last
+  if length >= full_stretch {
+    draft.expose(edit @kept_light, @pieces[@kept..], sun.noon)
+    (@kept, @tip_from) = (@pieces.size, last)
+  }
+}
+
+// At noon only the tip has to be traced, however long the stroke is.
+pub fn Trail.light_at(self, time: sun.Time) -> Film {
+  is_noon = time == sun.noon
+  var light = if is_noon { @kept_light } else { draft.blank() }
+  draft.expose(edit light, @pieces[if is_noon { @kept } else { 0 }..], time)
+  light
+}
