@@ -32,7 +32,7 @@ main > header p { margin: 0; color: var(--muted-foreground) }
 .stage canvas { position: absolute; inset: 0; width: 100%; height: 100% }
 
 /* The floor is 1,000 of the stage's 1,170 units. */
-.stage #light {
+.stage #light, .stage #trail {
   inset: calc(100% * 85 / 1170);
   width: calc(100% * 1000 / 1170);
   height: calc(100% * 1000 / 1170);

@@ -1,8 +1,8 @@
 import test_tabs { css, wait }
 import ./plane { Point, point }
 import ./visitor {
-  along_wall, arrive, drag, draw, glow_at, mark_at, on_badge, on_stage, point_at, settle, smile,
-  smile_middle, stage, tally,
+  along_wall, arrive, drag, draw, glow_at, is_dark, mark_at, on_badge, on_stage, point_at, settle,
+  shines, smile, smile_middle, stage, tally,
 }
 
 with test_tabs
@@ -20,11 +20,12 @@ test "the page opens on a lit swan, which makes way for the first stroke" {
   expect tally(tab) == ["1", "1"] and not tab.is_visible("Draw on the floor to begin your own")
 }
 
-test "a stroke is only chalk until it's finished" {
+test "for a visitor who wants less motion, a stroke is only chalk until it's finished" {
   tab = arrive()
+  tab.set_reduced_motion(true)
   drag(tab, smile)
   settle()
-  expect mark_at(tab, smile_middle).a > 100 and glow_at(tab, smile_middle) == 0
+  expect mark_at(tab, smile_middle).a > 100 and is_dark(tab, smile_middle)
   tab.pointer_up()
   settle()
   expect mark_at(tab, smile_middle).a < 40 and glow_at(tab, smile_middle) > 220
@@ -197,7 +198,7 @@ test "a stroke that's asked for a menu goes on, and ends with its button's relea
   tab = arrive()
   drag(tab, smile)
   tab.fire_event(css(stage), "contextmenu")
-  expect mark_at(tab, smile_middle).a > 100 and tally(tab) == ["0", "0"]
+  expect shines(tab, smile_middle) and tally(tab) == ["0", "0"]
   tab.pointer_up()
   expect tally(tab) == ["1", "1"]
 }

@@ -1,4 +1,4 @@
-// Paints the light. Its canvas shows a film of traced rays, and nothing else.
+// Paints the light. Each of its canvases shows a film of traced rays, and nothing else.
 import browser
 import ./draft
 import ./film { Film }
@@ -6,6 +6,7 @@ import ./paint
 import ./plan { Piece }
 import ./rays
 import ./sun
+import ./trail { Trail }
 
 // A sharp picture follows the draft once all is still.
 const sharp_size = 900
@@ -15,7 +16,12 @@ const rays_between_pauses = 3000
 pub fn paint_draft(canvas: HTMLCanvasElement, pieces: [Piece], time: sun.Time, built: F64) {
   var light = draft.blank()
   draft.expose(edit light, pieces, time, built)
-  show(canvas, light, pieces)
+  show(canvas, light, plan.noon_light(pieces))
+}
+
+// It gets the exposure that it will have once it has joined the drawing's `pieces`.
+pub fn paint_trail(canvas: HTMLCanvasElement, lit: Trail, pieces: [Piece], time: sun.Time) {
+  show(canvas, lit.light_at(time), plan.noon_light(pieces) + plan.noon_light(lit.pieces))
 }
 
 // This pauses now and then, so that the page still answers meanwhile.
@@ -30,13 +36,13 @@ pub fn paint_sharp(canvas: HTMLCanvasElement, pieces: [Piece], time: sun.Time) {
     }
   }
 
-  show(canvas, light, pieces)
+  show(canvas, light, plan.noon_light(pieces))
 }
 
-fn show(canvas: HTMLCanvasElement, light: Film, pieces: [Piece]) {
+fn show(canvas: HTMLCanvasElement, light: Film, total_light: F64) {
   paint.resize(canvas, light.size)
   pen = canvas.get_context("2d") else return
-  gain = film.gain_for(plan.noon_light(pieces))
+  gain = film.gain_for(total_light)
   image = ImageData(light.size, light.size)
   image.data.update((edit pixels) => light.develop(gain, edit pixels))
   pen.put_image_data(image, 0, 0)

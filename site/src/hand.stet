@@ -1,14 +1,18 @@
 // What the pointer is doing on the stage. Only the first finger down counts.
 import ./dial
 import ./lens
+import ./motion
 import ./paint { stage_width }
 import ./plane { Point, point }
 import ./sky
 import ./stroke { Kind, Stroke }
 import ./studio
+import ./trail { Trail }
 import ./vault
 
-type Gesture = idle | drawing(Stroke) | moving_sun
+// A stroke's trail is part of its gesture, so it goes however that ends. There's none for a visitor
+// who wants less motion.
+type Gesture = idle | drawing(Stroke, Trail?) | moving_sun
 
 var gesture = Gesture.idle
 var pointer_id = 0
@@ -24,9 +28,11 @@ pub live cursor: Literal = match @gesture {
 }
 
 // The stroke that's being drawn.
-pub live chalk: List<Point> = if @gesture is :drawing(drawn) { drawn.places() } else { [] }
+pub live chalk: List<Point> = if @gesture is :drawing(drawn, _) { drawn.places() } else { [] }
 
-pub live is_out_of_chalk = @gesture is :drawing(drawn) and drawn.is_full()
+pub live shine: Trail? = if @gesture is :drawing(_, lit) { lit } else { none }
+
+pub live is_out_of_chalk = @gesture is :drawing(drawn, _) and drawn.is_full()
 
 fn place_of(event: PointerEvent) -> Point {
   (point(event.x / event.width, event.y / event.height) - 0.5) * stage_width
@@ -46,7 +52,8 @@ pub fn press(event: PointerEvent) {
   } else if vault.holds(place) {
     studio.make_way()
     sky.return_to_noon()
-    @gesture = :drawing(Stroke(place, kind: @next_kind))
+    lit: Trail? = if motion.is_wanted() { Trail() } else { none }
+    @gesture = :drawing(Stroke(place, kind: @next_kind), lit)
   } else if dial.is_on_track(place) {
     sky.pull_toward(place)
     @gesture = :moving_sun
@@ -59,12 +66,15 @@ pub fn move(event: PointerEvent) {
   if @gesture is :idle { lens.follow_near(place) }
   if event.id != @pointer_id { return }
   if @gesture is :moving_sun { sky.pull_toward(place) }
-  if edit @gesture is :drawing(drawn) { drawn.extend_to(place) }
+  if edit @gesture is :drawing(drawn, shine) {
+    drawn.extend_to(place)
+    if edit shine is some(lit) { lit.follow(drawn) }
+  }
 }
 
 pub fn lift(event: PointerEvent) {
   if event.id != @pointer_id { return }
-  if replace(edit @gesture, :idle) is :drawing(drawn) { studio.add(drawn) }
+  if replace(edit @gesture, :idle) is :drawing(drawn, _) { studio.add(drawn) }
 }
 
 pub fn lose(event: PointerEvent) {

@@ -120,9 +120,10 @@ fn paint_misfit(pen: Pen, piece: Piece) {
   }
 }
 
-pub fn paint_chalk(pen: Pen, places: [Point]) {
-  paint.line(pen, places, chalk, 2.5)
-  if places.last() is some(tip) { paint.disc(pen, tip, 3.5, chalk) }
+// The last line ends at the hand.
+pub fn paint_chalk(pen: Pen, lines: [List<Point>]) {
+  for places in lines { paint.line(pen, places, chalk, 2.5) }
+  if lines.last()?.last() is some(tip) { paint.disc(pen, tip, 3.5, chalk) }
 }
 
 // A mirror has far more corners than the screen can show.

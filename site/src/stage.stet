@@ -1,5 +1,5 @@
 // The vault, as four canvases: the stones, the crisp mirrors and screens on them, the light, and
-// the marks over that.
+// the marks over that. A fifth adds the light of a stroke while it's being drawn.
 import browser
 import ./dial
 import ./glow
@@ -83,6 +83,7 @@ pub view Stage() {
     <canvas id="stones" on.mount={@stones_canvas = element}></canvas>
     <canvas id="fittings" on.mount={@fittings_canvas = element}></canvas>
     <canvas id="light" on.mount={@light_canvas = element}></canvas>
+    if hand.shine is not none { <TrailLight/> }
     <canvas id="marks" on.mount={@marks_canvas = element}></canvas>
     if hand.chalk.is_empty() and studio.current.is_empty() {
       <p class="hint middle">"Draw a curve here" <small>"or tap for a spark"</small></p>
@@ -94,6 +95,20 @@ pub view Stage() {
   </div>
 }
 
+// With a canvas of its own, a moving hand never has the drawing traced again, or made soft.
+view TrailLight() {
+  var trail_canvas: HTMLCanvasElement? = none
+
+  task paint_trail {
+    restart on @trail_canvas, hand.chalk, studio.current, sky.time
+
+    (canvas, lit) = (@trail_canvas else return, hand.shine else return)
+    glow.paint_trail(canvas, lit, studio.pieces, sky.time)
+  }
+
+  <canvas id="trail" on.mount={@trail_canvas = element}></canvas>
+}
+
 fn paint_over_light(pen: paint.Pen) {
   marks.paint_pieces(pen, studio.pieces, sky.time, studio.built, lens.shows_mirrors)
   if lens.followed is some(followed) {
@@ -101,6 +116,12 @@ fn paint_over_light(pen: paint.Pen) {
     workings.paint_probe(pen, studio.pieces, followed)
   }
 
-  marks.paint_chalk(pen, hand.chalk)
+  // Away from noon a trail's light has melted, so only chalk can show the line.
+  if sky.is_noon and hand.shine is some(lit) {
+    marks.paint_chalk(pen, lit.unlit(hand.chalk))
+  } else {
+    marks.paint_chalk(pen, [hand.chalk])
+  }
+
   dial.paint_sun(pen, sky.time)
 }

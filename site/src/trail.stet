@@ -6,7 +6,7 @@
 import ./draft
 import ./film { Film }
 import ./plan { Piece, plan }
-import ./plane
+import ./plane { Point }
 import ./stroke { Stroke }
 import ./sun
 import ./tracery
@@ -43,6 +43,13 @@ pub fn Trail.follow(edit self, drawn: Stroke) {
     draft.expose(edit @kept_light, @pieces[@kept..], sun.noon)
     (@kept, @tip_from) = (@pieces.size, last)
   }
+}
+
+// The lines that get no light, given the places of its stroke. The last ends at the hand.
+pub fn Trail.unlit(self, places: [Point]) -> List<List<Point>> {
+  var lines = @pieces.filter(piece => not piece.mirror.fits).map(piece => piece.arc.points(16))
+  lines.push(places[@reached..])
+  lines
 }
 
 // At noon only the tip has to be traced, however long the stroke is.

@@ -63,6 +63,31 @@ pub fn glow_at(tab: BrowserTab, place: Point) -> Int {
     else 0
 }
 
+// The light from 5 units above a place to 5 below, of the drawing and of a half-drawn stroke.
+fn lights_across(tab: BrowserTab, place: Point) -> List<TestColor> {
+  ["#light", "#trail"].filter(canvas => tab.count(css(canvas)) == 1).flat_map(canvas => {
+    width = tab.bounding_box(css(canvas)).width
+    List.filled_by(11, i => {
+      pixel = ((place + point(0, F64(i - 5))) / 1000.0 + 0.5) * width
+      tab.color_at(css(canvas), pixel.x, pixel.y)
+    })
+  })
+}
+
+// The light is bright gold, which can be all but white in the middle of a line.
+pub fn shines(tab: BrowserTab, place: Point) -> Bool {
+  lights_across(tab, place).any(color => color.r > 220 and color.r >= color.g > color.b)
+}
+
+pub fn is_dark(tab: BrowserTab, place: Point) -> Bool {
+  lights_across(tab, place).all(color => color.r == 0)
+}
+
+pub fn is_chalked(tab: BrowserTab, place: Point) -> Bool {
+  color = mark_at(tab, place)
+  color.a > 100 and color.b > color.r > 200
+}
+
 pub fn mark_at(tab: BrowserTab, place: Point) -> TestColor {
   pixel = on_stage(tab, place)
   tab.color_at(css("#marks"), pixel.x, pixel.y)

@@ -1,0 +1,92 @@
+// The line shines while it's being drawn, as a visitor sees it.
+import test_tabs { BrowserTab, css, wait }
+import ./plane { Point, point }
+import ./visitor {
+  along_wall, arrive, drag, is_chalked, is_dark, is_warning, mark_at, on_badge, on_stage, point_at,
+  settle, shines, smile, smile_middle, stage, tally,
+}
+
+with test_tabs
+
+const half_level: List<Point> = [point(-200, 0), point(100, 0)]
+const on_half_level: List<Point> = [point(-150, 0), point(-50, 0), point(50, 0)]
+
+// An empty floor, with this kind chosen for the next stroke.
+fn arrive_for(kind: Str) -> BrowserTab {
+  tab = arrive()
+  tab.click("Clear")
+  tab.click(kind)
+  settle()
+  tab
+}
+
+fn counts(tab: BrowserTab) -> List<Text> { tab.texts(css(".tally dd")) }
+
+test "a line shines behind a hand that rests, and isn't counted yet" {
+  tab = arrive_for("Crisp")
+  drag(tab, half_level)
+  for pause in [0s, 5s] {
+    wait(pause)
+    expect on_half_level.all(place => shines(tab, place) and not is_chalked(tab, place))
+    expect is_dark(tab, point(180, 0)) and is_chalked(tab, point(100, 0))
+    expect counts(tab) == ["0", "0", "0"]
+  }
+}
+
+test "the light is never more than 40 units behind a slow hand, whose tip is chalk" {
+  set_time_limit(2m)
+  tab = arrive_for(each("Glow", "Crisp"))
+  drag(tab, [point(-100, 0), point(-90, 0)])
+  expect is_dark(tab, point(-95, 0)) and is_chalked(tab, point(-90, 0))
+  for x in 0..15 {
+    tip = point(F64(x) * 13.0 - 60.0, 0)
+    point_at(tab, tip)
+    expect shines(tab, tip - point(38, 0)) and is_chalked(tab, tip)
+  }
+}
+
+test "half a circle shines, under a mouse or under a finger on a phone" {
+  set_time_limit(2m)
+  tab = arrive_for("Glow")
+  half = List.filled_by(31, i => plane.rotated(point(150, 0), (F64(i) * 6.0).to_radians()))
+  if each(false, true) {
+    tab.resize(390, 800)
+    pixels = half.map(place => on_stage(tab, place))
+    tab.finger_down(css(stage), pixels[0].x, pixels[0].y)
+    for pixel in pixels[1..] { tab.finger_move(css(stage), pixel.x, pixel.y) }
+  } else {
+    drag(tab, half)
+  }
+
+  expect [point(106, 106), point(0, 150), point(-106, 106)].all(place => shines(tab, place))
+  expect is_dark(tab, point(0, 0))
+  expect tab.bounding_box(css("#trail")) == tab.bounding_box(css("#light"))
+}
+
+test "with reduced motion, the line is chalk and nothing shines until the hand lifts" {
+  tab = arrive_for("Crisp")
+  tab.set_reduced_motion(true)
+  drag(tab, half_level)
+  wait(5s)
+  expect on_half_level.all(place => is_chalked(tab, place) and is_dark(tab, place))
+  tab.pointer_up()
+  expect on_half_level.all(place => shines(tab, place) and not is_chalked(tab, place))
+}
+
+test "where there's no room for a mirror, the line stays chalk and isn't marked yet" {
+  tab = arrive_for("Glow")
+  drag(tab, along_wall + [point(50, -400), point(50, -200)])
+  expect List.filled_by(5, i => point(0, F64(i) - 493.0)).any(place => is_chalked(tab, place))
+  expect not is_warning(mark_at(tab, on_badge)) and tab.texts(css(".misfits")).join("") == ""
+  expect not is_chalked(tab, point(50, -300))
+}
+
+test "while the sun is away the line is chalk, and its light comes into focus at noon" {
+  tab = arrive_for("Glow")
+  tab.type("Time of day", "900")
+  drag(tab, smile)
+  expect is_chalked(tab, smile_middle) and not shines(tab, smile_middle)
+  settle()
+  expect shines(tab, smile_middle) and not is_chalked(tab, smile_middle)
+  expect tally(tab) == ["0", "0"]
+}
