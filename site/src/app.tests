@@ -163,14 +163,20 @@ test "a stroke that needs too many mirrors is refused, and the page says why" {
   expect tally(tab) == ["1", "1"]
 }
 
-test "the mirrors go up in the order they were drawn, and earlier light stays on" {
+test "earlier light stays on when a stroke ends" {
   tab = arrive()
   draw(tab, smile)
   drag(tab, [point(-300, -200), point(300, -200)])
-  tab.set_frame_rate(20)
   tab.pointer_up()
+  expect glow_at(tab, smile_middle) > 200 and glow_at(tab, point(250, -202)) > 200
+}
+
+test "a link's mirrors go up in the order they were drawn, and so do those of Make all" {
+  tab = arrive()
+  draw(tab, [point(-300, -200), point(300, -200)])
+  tab.set_frame_rate(20)
+  if each(true, false) { tab.reload() } else { tab.click("Make all crisp") }
   wait(300ms)
-  expect glow_at(tab, smile_middle) > 200
   expect glow_at(tab, point(-220, -202)) > 200 and glow_at(tab, point(250, -202)) < 150
   settle()
   expect glow_at(tab, point(250, -202)) > 220

@@ -6,7 +6,7 @@ import ./plane { Point }
 import ./stroke { Stroke }
 import ./tracery
 import ./visitor {
-  along_wall, arrive, drag, draw, is_warning, mark_at, on_badge, saved, settle, smile, traced_hello,
+  along_wall, arrive, draw, is_warning, mark_at, on_badge, saved, settle, smile, traced_hello,
   traced_swan,
 }
 
@@ -121,10 +121,10 @@ test "the picture shows the sun where it stands, and its beams from there" {
 test "a picture that's saved while the mirrors are going up is whole" {
   set_time_limit(2m)
   tab = arrive()
-  drag(tab, smile)
-  tab.pointer_up()
-  drag(tab, along_wall)
-  tab.pointer_up()
+  draw(tab, smile)
+  draw(tab, along_wall)
+  tab.click("Make all crisp")
+  tab.click("Make all glow")
   expect mark_at(tab, on_badge).a == 0
   early = saved(tab)
   settle()

@@ -3,13 +3,16 @@ import test_tabs { BrowserTab, css, wait }
 import ./plane { Point, point }
 import ./visitor {
   along_wall, arrive, drag, is_chalked, is_dark, is_warning, mark_at, on_badge, on_stage, point_at,
-  settle, shines, smile, smile_middle, stage, tally,
+  saved, settle, shines, smile, smile_middle, stage, tally,
 }
 
 with test_tabs
 
 const half_level: List<Point> = [point(-200, 0), point(100, 0)]
 const on_half_level: List<Point> = [point(-150, 0), point(-50, 0), point(50, 0)]
+
+const underline: List<Point> = [point(-200, 200), point(200, 200)]
+const on_hello_o = point(325, 100)
 
 // An empty floor, with this kind chosen for the next stroke.
 fn arrive_for(kind: Str) -> BrowserTab {
@@ -89,4 +92,30 @@ test "while the sun is away the line is chalk, and its light comes into focus at
   settle()
   expect shines(tab, smile_middle) and not is_chalked(tab, smile_middle)
   expect tally(tab) == ["0", "0"]
+}
+
+test "a line shines in every frame as it settles, into just the drawing that its link gives" {
+  set_time_limit(2m)
+  tab = arrive_for(each("Crisp", "Glow"))
+  drag(tab, half_level + [point(200, 0)])
+  tab.set_frame_rate(60)
+  expect shines(tab, point(-150, 0))
+  tab.pointer_up()
+  for _ in 0..15 {
+    expect [point(-150, 0), point(150, 0)].all(at => shines(tab, at) and not is_chalked(tab, at))
+    wait(16ms)
+  }
+
+  settle()
+  expect shines(tab, point(-150, 0)) and tally(tab) == ["4", "4"] and tab.count(css("#trail")) == 0
+  expect saved(tab) == saved(arrive(tab.address()))
+}
+
+test "a stroke that ends while an example is going up doesn't go dark to wait for it" {
+  tab = arrive_for("Crisp")
+  tab.click("Hello")
+  drag(tab, underline)
+  expect shines(tab, point(0, 200)) and is_dark(tab, on_hello_o)
+  tab.pointer_up()
+  expect shines(tab, point(0, 200)) and shines(tab, on_hello_o)
 }

@@ -64,10 +64,11 @@ pub fn show(example: Example) { change_to(drawing_of(example), standing: 0.0) }
 
 pub fn make_all(kind: Kind) { change_to(@current.made(kind), standing: 0.0) }
 
+// The stroke has been shining, so its mirrors don't wait their turn to go up.
 pub fn add(drawn: Stroke) {
   var next = @current
   if next.add(drawn) {
-    change_to(next, standing: min(@built, F64(@current.arc_count())))
+    change_to(next, standing: F64.infinity())
   } else {
     toasts.show("That stroke would take the vault past its {drawing.most_arcs} mirrors.")
   }
