@@ -1,5 +1,5 @@
 // The line shines while it's being drawn, as a visitor sees it.
-import test_tabs { BrowserTab, css, wait }
+import test_tabs { BrowserTab, TestColor, css, wait }
 import ./plane { Point, point }
 import ./visitor {
   along_wall, arrive, drag, is_chalked, is_dark, is_warning, mark_at, on_badge, on_stage, point_at,
@@ -118,4 +118,124 @@ test "a stroke that ends while an example is going up doesn't go dark to wait fo
   expect shines(tab, point(0, 200)) and is_dark(tab, on_hello_o)
   tab.pointer_up()
   expect shines(tab, point(0, 200)) and shines(tab, on_hello_o)
+}
+
+fn arrive_at_hello() -> BrowserTab {
+  tab = arrive()
+  tab.click("Hello")
+  tab.click("Crisp")
+  settle()
+  tab
+}
+
+// The colors on one of the stage's canvases, down a line that slants across most of Hello.
+fn sample(tab: BrowserTab, canvas: Str) -> List<TestColor> {
+  width = tab.bounding_box(css(canvas)).width
+  List.filled_by(60, i => {
+    tab.color_at(css(canvas), width * (0.2 + F64(i) * 0.01), width * (0.4 + F64(i) * 0.005))
+  })
+}
+
+test "a half-drawn stroke is in neither the address, a link nor a picture, and moves no mirror" {
+  set_time_limit(2m)
+  tab = arrive_at_hello()
+  (address, picture, figures) = (tab.address(), saved(tab), counts(tab))
+  (light, fittings) = (sample(tab, "#light"), sample(tab, "#fittings"))
+  expect light.any(color => color.r > 100) and fittings.any(color => color.a > 0)
+
+  drag(tab, underline)
+  expect shines(tab, on_hello_o) and shines(tab, point(0, 200))
+  expect sample(tab, "#light") == light and sample(tab, "#fittings") == fittings
+  settle()
+  expect counts(tab) == figures and figures[0] == "24" and tab.address() == address
+  expect saved(tab, by_keyboard: true) == picture
+  tab.press_in("Copy a link", "enter")
+  expect (tab.copied() else "").ends_with(address) and shines(tab, point(0, 200))
+}
+
+test "a half-drawn stroke gives Undo nothing to do, and leaves Redo its step" {
+  tab = arrive("/#fkfk")
+  tab.click("Clear")
+  tab.click("Undo")
+  drag(tab, half_level)
+  expect shines(tab, on_half_level[0]) and tab.is_disabled("Undo") and tab.is_enabled("Redo")
+  tab.press("escape")
+  expect tab.is_disabled("Undo") and tab.is_enabled("Redo")
+}
+
+type Mishap = escape | undo | interruption | too_many_arcs
+
+test "a stroke that's dropped leaves no trace, on the stage or in the next stroke" {
+  set_time_limit(3m)
+  (tab, mishap) = (arrive_at_hello(), Mishap.all[each(0..Mishap.all.size)])
+  canvases = ["#stones", "#fittings", "#light", "#marks"]
+  (address, before) = (tab.address(), canvases.map(canvas => sample(tab, canvas)))
+  if mishap == :interruption {
+    (from, to) = (on_stage(tab, underline[0]), on_stage(tab, underline[1]))
+    tab.finger_down(css(stage), from.x, from.y)
+    tab.finger_move(css(stage), to.x, to.y)
+  } else {
+    drag(tab, underline)
+  }
+
+  expect shines(tab, point(0, 200))
+  match mishap {
+    :escape => tab.press("escape")
+    :undo => tab.press("ctrl+z")
+    :interruption => tab.cancel_touch()
+    :too_many_arcs => {
+      for i in 0..50 {
+        point_at(tab, point(if i % 2 == 0 { -300 } else { 300 }, F64(i) * -4.0))
+      }
+
+      tab.pointer_up()
+    }
+  }
+
+  expect is_dark(tab, point(0, 200)) and not is_chalked(tab, underline[1])
+  if mishap is :escape | :undo { tab.pointer_up() }
+  settle()
+  expect tab.count(css(".stage canvas")) == canvases.size and tab.address() == address
+  expect canvases.map(canvas => sample(tab, canvas)) == before
+
+  drag(tab, [point(-200, 300), point(200, 300)])
+  expect shines(tab, point(0, 300)) and is_dark(tab, point(0, 200))
+}
+
+test "a gesture gives the same drawing and light, whether or not it shone" {
+  set_time_limit(3m)
+  kind = each("Glow", "Crisp")
+  wavy = List.filled_by(40, i => point(F64(i) * 15.0 - 300.0, 80.0 * (F64(i) * 0.3).sin()))
+  var results = List<(Text, List<u8>, List<TestColor>)>()
+  for is_reduced in [true, false] {
+    tab = arrive_for(kind)
+    tab.set_reduced_motion(is_reduced)
+    drag(tab, wavy)
+    expect shines(tab, wavy[5]) != is_reduced
+    tab.pointer_up()
+    settle()
+    results.push((tab.address(), saved(tab), sample(tab, "#light")))
+  }
+
+  expect results[0] == results[1]
+}
+
+test "a line on a busy floor gets that floor's exposure" {
+  tab = arrive_for("Crisp")
+  under = [point(-100, 470), point(100, 470)]
+  drag(tab, under)
+  alone = trail_red(tab, point(-50, 470))
+  tab.press("escape")
+  tab.pointer_up()
+  tab.click("Spiral")
+  drag(tab, under)
+  expect 0 < trail_red(tab, point(-50, 470)) < alone
+}
+
+// All the red in a half-drawn stroke's light, from 5 units above a place to 5 below.
+fn trail_red(tab: BrowserTab, place: Point) -> Int {
+  width = tab.bounding_box(css("#trail")).width
+  List
+    .filled_by(11, i => (place + point(500, F64(i) + 495.0)) * (width / 1000.0))
+    .sum(pixel => tab.color_at(css("#trail"), pixel.x, pixel.y).r)
 }

@@ -135,10 +135,10 @@ pub fn is_warning(color: TestColor) -> Bool {
   color == TestColor { r: 255, g: 107, b: 107, a: 255 }
 }
 
-// The bytes of the picture that the page saves.
-pub fn saved(tab: BrowserTab) -> List<u8> {
+// The bytes of the picture that the page saves. The keyboard leaves a stroke in hand.
+pub fn saved(tab: BrowserTab, by_keyboard: Bool = false) -> List<u8> {
   before = tab.downloads().size
-  tab.click("Save a picture")
+  if by_keyboard { tab.press_in("Save a picture", "enter") } else { tab.click("Save a picture") }
 
   // The browser encodes the picture in real time, and not by the test's clock, so this keeps
   // asking.
