@@ -5,6 +5,9 @@ import ./panel { Panel }
 import ./stage { Stage }
 import ./studio
 
+// A half-drawn stroke is no part of the drawing, since only the lifting of the hand adds one.
+claim never uses studio.add except [hand.lift]
+
 type Shortcut = undo | redo | drop_stroke
 
 const commands: List<Command<Shortcut>> = [

@@ -73,6 +73,9 @@ pub fn move(event: PointerEvent) {
 }
 
 pub fn lift(event: PointerEvent) {
+  // What joins the drawing is the stroke that was in hand, whatever its trail was.
+  claim before studio.add(added) { old @gesture is :drawing(drawn, _) and added == drawn }
+
   if event.id != @pointer_id { return }
   if replace(edit @gesture, :idle) is :drawing(drawn, _) { studio.add(drawn) }
 }

@@ -26,11 +26,21 @@ pub type Trail {
   kept: Int = 0,
   kept_light: Film,
 }
+  claim 0 <= @tip_from <= @reached and 0 <= @kept <= @pieces.size
 
 pub fn Trail.new() -> Trail { Trail { kept_light: draft.blank() } }
 
 // Catches up with its stroke, which may have grown since the last call.
 pub fn Trail.follow(edit self, drawn: Stroke) {
+  require @reached < drawn.spots.size
+
+  // The pieces reach the hand, unless the whole tip is shorter than 20 units.
+  claim @reached == drawn.spots.size - 1
+    or plane.length_of(drawn.spots[@tip_from..].map(spot => spot.place())) < 20.0
+
+  // Those before the tip stay as they are.
+  claim @kept >= old @kept and identical(@pieces[..old @kept], old @pieces[..old @kept])
+
   last = drawn.spots.size - 1
   tip = Stroke { spots: drawn.spots[@tip_from..], kind: drawn.kind }
   length = plane.length_of(tip.places())
