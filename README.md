@@ -4,8 +4,8 @@ Draw a curve on the dark floor of a buried vault, and the page shapes the mirror
 sunlight along it. The glowing line is a caustic, like the bright curve in a sunlit mug. It's never
 painted: it appears because thousands of traced rays crowd together there.
 
-- **Draw** on the floor with a mouse, a pen or a finger. A tap makes a spark. Ctrl+Z undoes a stroke,
-  and Escape drops one that's half drawn.
+- **Draw** on the floor with a mouse, a pen or a finger. The line shines as you go, and a tap makes a
+  spark. Ctrl+Z undoes a stroke, and Escape drops one that's half drawn.
 - **Choose Glow or Crisp** for the next stroke. Crisp suits writing. "Make all crisp" and "Make all
   glow" convert the whole drawing, as one step of Undo.
 - **Drag the sun** round its track, or use the slider, and the drawing melts. The mirrors are shaped
@@ -39,7 +39,8 @@ optics alone.
 
 ## While a stroke is being drawn
 
-The line shines behind the pointer, in Glow and in Crisp, with a mouse, a pen or a finger.
+The line shines behind the pointer, in Glow and in Crisp, with a mouse, a pen or a finger. That light is
+traced too, off mirrors that are planned for about 110 units of the stroke at a time.
 
 - It has the gold of a finished line, and is about as bright. It may be a little soft, and needn't match
   the finished stroke exactly.
@@ -66,6 +67,8 @@ The line shines behind the pointer, in Glow and in Crisp, with a mouse, a pen or
   lie within a unit of its own arc.
 - A crisp line that's a few degrees off upright often gets a mirror that light only skims, since that's
   the nearer. The line's top end is then faint. A crisp curve has a small fan of light outside each arc.
+- A half-drawn stroke stays chalk wherever its mirror has no room. It's cut differently once it's
+  finished, so by the wall, the parts that are then marked may not be the same ones.
 - An arc gets 120 to 840 rays, so a lone one has only hundreds.
 - A link that's been cut short may open as part of the drawing, with no warning.
 
@@ -126,6 +129,18 @@ old link's light at three hours. The old examples' saved pictures were also comp
 - Tested: that the marks show on the stage and in a saved picture, where the wall is, and that a plain
   search finds no other mirror for a marked piece with a few units to spare.
 
+**A half-drawn stroke shines, but is no part of the drawing.**
+- Proved: only the lifting of the hand adds a stroke to the drawing, and what it adds is the stroke that
+  was in hand, however that shone. This relies on Stet's experimental model of a page.
+- Tested: that the address, a copied link, a saved picture, the counts and Undo leave it out, and that a
+  dropped one leaves no trace. A gesture gives the same drawing and light whether or not it shone, and
+  the examples' mirrors and light match checksums from before lines shone.
+- Proved: each time that its mirrors are planned, they're planned to within 20 units of the stroke's end,
+  and those of its finished stretches stay as they are. That they lie along the stroke is only tested.
+- Tested: that its light is just that of those mirrors' rays, how bright it is, that it has no gaps away
+  from the wall, and that it shines in every frame as it settles. A pen, and how fast it's painted, have
+  been checked only by hand.
+
 **Moving the sun melts the drawing, and returning it brings the picture back.** This is only tested,
 on the stage and in a saved picture. That picture is the same to the byte once the sun has returned.
 
@@ -159,6 +174,14 @@ time. No proof covers a call that panics or never ends.
 - A crisp mirror catches a fifth more light, to make up for the flare that its neighbors don't lend it.
 - Crisp mirrors and screens are painted under the light, and without the sunbeams that glowing mirrors
   get. A screen has a gray rim, so that it shows on the dark floor.
+- A half-drawn stroke's mirrors and screens aren't shown, and its marks wait for the hand to lift.
+- Its light follows the sun like any other. So until the sun is back at noon, which takes about a second,
+  that light is melted and the whole line is chalk too.
+- A stroke gives no light until it's 20 units long, so a tap's spark comes when the hand lifts.
+- A half-drawn stroke has the exposure that it would have if it were finished. The rest of the drawing
+  keeps its own until the hand lifts. A stroke that's past the 200 arcs shines until then too.
+- If a stroke ends while an example's mirrors are still going up, the rest go up at once.
+- The opening swan makes way when a stroke begins, and stays away if that's dropped. Undo brings it back.
 - A stroke keeps the kind that was chosen when it began. The choice isn't kept over a reload.
 - Converting the opening swan makes it the visitor's own, so the next stroke adds to it.
 - A stroke holds 600 points, and the vault 200 arcs. The page says so at either limit.
@@ -169,14 +192,15 @@ time. No proof covers a call that panics or never ends.
 ## The code
 
 It's all in site/src, with each file's tests beside it. optics.tests has the plain tracer,
-crisp.tests chooses and converts kinds on the page, and photo.tests reads a saved picture back. Commit
-what `stet prove` keeps in proofs/.
+crisp.tests chooses and converts kinds on the page, shining.tests watches strokes being drawn, and
+photo.tests reads a saved picture back. Commit what `stet prove` keeps in proofs/.
 
 | Job | Files |
 |-|-|
 | From a stroke to arcs | stroke, smoothing, spans, tracery, arc, drawing |
 | From an arc to a mirror | caustic, which has the math, and plan, crowding, mirror, screen |
-| From a mirror to light | sun, reflection, rays, film, probe |
+| From a mirror to light | sun, reflection, rays, film, draft, probe |
+| Lighting a half-drawn stroke | trail |
 | The page's state | studio, sky, hand, lens, address |
 | Painting | glow, masonry, dial, marks, workings, picture |
 | Views | app, stage, panel |
