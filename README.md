@@ -135,8 +135,9 @@ old link's light at three hours. The old examples' saved pictures were also comp
 - Tested: that the address, a copied link, a saved picture, the counts and Undo leave it out, and that a
   dropped one leaves no trace. A gesture gives the same drawing and light whether or not it shone, and
   the examples' mirrors and light match checksums from before lines shone.
-- Proved: each time that its mirrors are planned, they're planned to within 20 units of the stroke's end,
-  and those of its finished stretches stay as they are. That they lie along the stroke is only tested.
+- Proved: unless its last stretch is under 20 units long, that stretch's arcs are planned right up to the
+  stroke's end, and earlier stretches' mirrors stay as they are. How long a stretch is, and that each
+  begins where the last one ended, is only tested.
 - Tested: that its light is just that of those mirrors' rays, how bright it is, that it has no gaps away
   from the wall, and that it shines in every frame as it settles. A pen, and how fast it's painted, have
   been checked only by hand.

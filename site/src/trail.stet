@@ -38,6 +38,11 @@ pub fn Trail.follow(edit self, drawn: Stroke) {
   claim @reached == drawn.spots.size - 1
     or plane.length_of(drawn.spots[@tip_from..].map(spot => spot.place())) < 20.0
 
+  // They reach further only by taking on the arcs of the whole tip.
+  spec whole_tip = Stroke { spots: drawn.spots[old @tip_from..], kind: drawn.kind }
+  claim (@reached == old @reached and identical(@pieces, old @pieces))
+    or identical(@pieces[old @kept..].map(piece => piece.arc), tracery.arcs_of(whole_tip))
+
   // Those before the tip stay as they are.
   claim @kept >= old @kept and identical(@pieces[..old @kept], old @pieces[..old @kept])
 
