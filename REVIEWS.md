@@ -39,7 +39,7 @@ the phone, the pen and the slow processor were emulated.
 README.md names the first four, so they look deliberate. Each could still hurt a visitor.
 - **A stroke that's past 200 arcs shines to its end, and is then lost whole.** One stroke of 24 loops,
   each 100 units tall, does it on an empty floor. The notice comes only at the lift, and Undo can't bring
-  the stroke back. Five such loops of 160 units take some 50 arcs. Should it warn sooner, or keep what fits?
+  the stroke back. Bug 1's five loops take some 50 arcs. Should it warn sooner, or keep what fits?
 - **A dropped stroke can leave a trace,** though the ticket says that it leaves none. Press on the opening
   swan and then Escape: the swan is gone, and Undo has a new step. If the sun was at 6:00, it stays at noon.
 - **A link that's cut short can open as part of the drawing, with no warning.** Hello's, cut to 700
