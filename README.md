@@ -102,8 +102,10 @@ old link's light at three hours. The old examples' saved pictures were also comp
 
 **A stroke is split wherever it changes its direction of bend.**
 - Proved: unless a stroke is only a tap, its smoothed lines run from one end of it to the other, with
-  no gap. Given which way each step of a line bends, the pieces cover it with no gap or overlap, and no
-  piece holds both a left turn and a right turn.
+  no gap. A stroke here is the points that the page recorded, and no proof says that those follow the
+  hand.
+- Proved: the pieces cover each smoothed line with no gap or overlap, and no piece holds both a step that
+  was found to turn left and one that was found to turn right.
 - Proved: each piece becomes exactly one arc, which joins its two ends, or is a spark if they're less
   than a unit apart. The arc bends the piece's way, provided that those ends are in the vault.
 - Tested: that smoothing keeps a stroke's shape and stays in the vault, finding its corners, and that
@@ -130,14 +132,17 @@ old link's light at three hours. The old examples' saved pictures were also comp
   search finds no other mirror for a marked piece with a few units to spare.
 
 **A half-drawn stroke shines, but is no part of the drawing.**
-- Proved: only the lifting of the hand adds a stroke to the drawing, and what it adds is the stroke that
-  was in hand, however that shone. This relies on Stet's experimental model of a page.
-- Tested: that the address, a copied link, a saved picture, the counts and Undo leave it out, and that a
-  dropped one leaves no trace. A gesture gives the same drawing and light whether or not it shone, and
-  the examples' mirrors and light match checksums from before lines shone.
-- Proved: unless its last stretch is under 20 units long, that stretch's arcs are planned right up to the
-  stroke's end, and earlier stretches' mirrors stay as they are. How long a stretch is, and that each
-  begins where the last one ended, is only tested.
+- Proved: only the code for lifting the hand asks to add a stroke, and it asks to add the one that was
+  in hand. This relies on Stet's experimental model of a page. It doesn't cover when that code runs, or
+  the other ways to change the drawing, such as links and Undo.
+- Tested: that the address, a copied link, a saved picture, the counts and Undo leave a half-drawn stroke
+  out, and that a dropped one leaves no trace.
+- That the shine doesn't change the finished drawing isn't proved. It's tested only for a hand that waits
+  for the page after each move, and it fails on a slow device (bug 1 in REVIEWS.md). The examples' mirrors
+  and light are tested against checksums from before lines shone.
+- Proved: each time that a half-drawn stroke is planned, its newest stretch gets arcs right up to its end,
+  unless that stretch is under 20 units long. Earlier stretches' mirrors stay as they are. It's only
+  tested that this happens at every move, how long a stretch is, and that the stretches join up.
 - Tested: that its light is just that of those mirrors' rays, how bright it is, that it has no gaps away
   from the wall, and that it shines in every frame as it settles. A pen, and how fast it's painted, have
   been checked only by hand.
@@ -145,12 +150,15 @@ old link's light at three hours. The old examples' saved pictures were also comp
 **Moving the sun melts the drawing, and returning it brings the picture back.** This is only tested,
 on the stage and in a saved picture. That picture is the same to the byte once the sun has returned.
 
-It's also proved that a drawing never has more than 200 arcs, that it refuses a stroke only if that
-would take it past them, and that it's then unchanged. A copied link is proved to end with the
-code that it's given. That this is the drawing's code is only tested, as are the rest of links, Undo,
-gestures, brightness, the other figures below and the rest of the painting. That the browser's menu
-stays shut during a gesture has been checked only by hand. The limit of 600 points is checked at run
-time. No proof covers a call that panics or never ends.
+**A drawing never has more than 200 arcs.** This is proved. So is that a stroke is refused only if it
+would take the drawing past them, and that the drawing is then unchanged.
+
+**A copied link opens the same drawing.** This is only tested, and it can fail for the opening swan (bug 2
+in REVIEWS.md). All that's proved is that the link ends with the text that was meant to follow its `#`.
+
+Undo, gestures, brightness, the other figures below and the rest of the painting are only tested. That
+the browser's menu stays shut during a gesture has been checked only by hand. The limit of 600 points is
+checked at run time. No proof covers a call that panics or never ends.
 
 ## What was decided where the brief is silent
 
