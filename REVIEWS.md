@@ -63,3 +63,61 @@ README.md names the first four, so they look deliberate. Each could still hurt a
   through a screen or the wall, one mirror for each arc, and which mirrors fit. Their links read back exactly.
 - The 200th and 201st arcs, a whole day on a full vault and then the same picture, 129 quick Undos and
   Redos, shortcuts with the focus on a switch or a slider, and damaged or oversized links.
+
+## 2027-01-09, a second look, at 00d74a3
+
+Two more bugs, numbered on from those above, which weren't tried again. The built page was driven in
+headless Chromium, so the phone, the pen and the slow processor were emulated.
+
+### Bugs, worst first
+
+**3. With "Follow one ray" on, the vault can jump under the first stroke, which then keeps the wrong shape.**
+- Input: open the page on a touch screen of 412 by 915. Swipe down to the end of the page, and turn on
+  "Follow one ray". Over the opening swan, draw a level line from (-200, 200) to (200, 200), and lift.
+- Right answer: that line, in 4 arcs. The finger went straight, and the same gesture gives just that with
+  the switch off.
+- What it did: the vault jumped 66 pixels down the screen at the press, and back at the lift. The stroke
+  runs from (-200, 200) up to (-187, 13), and then along to (200, 13). So it's an L of 6 arcs, whose level
+  part is 187 units from where it was drawn. The link holds that shape, and there's no notice.
+- It's 198 units out at 390 by 800, and 73 at 768 by 1024, with reduced motion or without. A mouse shows
+  it a little, with no scrolling: in a window of 1366 by 700 that has a scroll bar, a line from (0, -200)
+  to (0, 200) starts with a hook and lands 13 units to the left. A stroke over the Heart came out right.
+
+**4. If the browser's graphics restart, the whole stage goes blank and stays so.**
+- Input: start Chromium with its canvases on the GPU (`--use-gl=angle --use-angle=swiftshader
+  --enable-unsafe-swiftshader --enable-gpu-rasterization --ignore-gpu-blocklist`). Show Hello, and wait
+  until all is still. Send DevTools' `Browser.crashGpuProcess`, which stands in for a driver's reset.
+- Right answer: Hello in its vault again, once the browser has given the canvases back, as it did. The
+  drawing hasn't changed, and the page still counts 24 arcs and 24 mirrors.
+- What it did: 20 seconds later there was no light, floor, wall or sun, and no notice. Another stroke brings
+  back the light and the sun. The wall, the floor's stones and the sun's track stay away until the stage is
+  resized or the page reloaded. No stroke is lost. How often this happens on real devices wasn't measured.
+
+### For the owner to decide
+- **A hand that touches the floor before the pen does shuts the pen out.** Rest a finger at (250, 300), draw
+  a line with a pen, and lift both. The line is lost with no notice, and the finger leaves a spark. The code
+  means only the first pointer to count, but README.md doesn't say so. Should a pen come first?
+- **"Save a picture" ignores a press while it's busy, and doesn't show that it is.** With 200 sparks and a
+  day passing, four presses two seconds apart saved two pictures. With the processor slowed 4 times, one
+  such picture took 17 seconds. The swan saved all four, and took under 2 seconds even when slowed.
+- **A glowing piece is said not to fit where a nearer mirror would.** README.md names this. A line from
+  (-283, 363) to (-283, 203) is marked and dark, and "Make all crisp" lights it. The notice says only "Try
+  further from the wall". Should it offer Crisp too?
+
+### What else was tried, and held
+- 28 runs of 60 random steps, which mixed strokes, the sun, buttons, shortcuts, links and resizing, also in
+  mid-stroke. None raised an error. In the 25 that left a drawing, every canvas then had the same checksum
+  as on a fresh load of its link.
+- The proved rules as JavaScript, on 600 tiny, doubled-back or wall-hugging strokes at four times of day, or
+  some 560,000 rays: equal angles, no ray through a screen or the wall, one mirror for each arc, and which
+  mirrors fit. Their links read back exactly.
+- "Follow one ray" at noon, at every stop of those strokes, of each example in both kinds, and of lines at
+  every degree. Each ray grazed its arc, and no crisp light flared to the wall.
+- Saving and then at once clearing or converting, which gave the same picture to the byte. 150 quick taps,
+  Back and Forward between links, and leaving the page and coming back.
+- Ctrl+Z from a button that had just been disabled, and on a Cyrillic keyboard. Drawing with all the text
+  selected, and lifting over the panel or outside the window.
+- Links with a query, bad escapes or stray punctuation, and the longest that's allowed, of 480,200
+  characters, which opened in under a second.
+- README.md's other limits: small ripples were flattened, and a ruled line that was drawn in whole pixels
+  took up to 12 arcs in place of 4. Neither seemed likely to hurt.
