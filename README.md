@@ -17,7 +17,7 @@ It's written in Stet, whose pages are experimental. It has been tried only in Ch
 
     stet run --watch    # serves it at http://127.0.0.1:8080
     stet prove          # proves the claims
-    stet test           # runs the tests, and needs Chromium
+    stet test           # runs the tests, and needs Chromium; --scripts adds those in test/
     stet release        # writes the site to site/dist
 
 ## Crisp strokes
@@ -45,7 +45,7 @@ traced too, off mirrors that are planned for about 110 units of the stroke at a 
 - It has the gold of a finished line, and is about as bright. It may be a little soft, and needn't match
   the finished stroke exactly.
 - It keeps up with the hand, and stays lit while that rests. The last 40 units may still be chalk, and
-  the tip keeps its chalk dot.
+  the tip keeps its chalk dot. On a slow device it may lag, but the stroke loses nothing by that.
 - When the hand lifts, it settles into the finished stroke without going dark or back to chalk.
   Examples, links and "Make all" light up arc by arc.
 - What's already drawn stays lit, and its mirrors stay put. The counts change only when the hand lifts.
@@ -59,6 +59,9 @@ traced too, off mirrors that are planned for about 110 units of the stroke at a 
 - Light passes through other mirrors, since each is said to hang at its own height.
 - Smoothing may lose ripples of 40 units or less. Where a pixel is 3 units, a mouse's steps can still
   cut a ruled line into 25 arcs in place of 4.
+- A stroke has only the moves that the browser reports. Some merge a busy page's moves and don't list
+  them, as Chromium does unless the page is on HTTPS or localhost. Drawing still works there, but on a
+  slow device curves can come out angular.
 - A stroke that would pass 200 arcs is dropped whole, with a notice. One that the browser interrupts is
   dropped without.
 - Drawing needs a pointer. Everything else, including the examples, works from the keyboard.
@@ -100,6 +103,10 @@ traced too, off mirrors that are planned for about 110 units of the stroke at a 
 **A drawing with no crisp stroke is lit exactly as before.** This is only tested, by checksums of one
 old link's light at three hours. The old examples' saved pictures were also compared once, by hand.
 
+**The stroke that's kept is the path that the hand took, however slow the device is and whatever the page
+shows meanwhile.** This is only tested, in Chromium with the devices emulated: with the processor slowed
+4 and 6 times, and with the page stalled under a mouse, a pen and a finger.
+
 **A stroke is split wherever it changes its direction of bend.**
 - Proved: unless a stroke is only a tap, its smoothed lines run from one end of it to the other, with
   no gap. A stroke here is the points that the page recorded, and no proof says that those follow the
@@ -137,9 +144,8 @@ old link's light at three hours. The old examples' saved pictures were also comp
   the other ways to change the drawing, such as links and Undo.
 - Tested: that the address, a copied link, a saved picture, the counts and Undo leave a half-drawn stroke
   out, and that a dropped one leaves no trace.
-- That the shine doesn't change the finished drawing isn't proved. It's tested only for a hand that waits
-  for the page after each move, and it fails on a slow device (bug 1 in REVIEWS.md). The examples' mirrors
-  and light are tested against checksums from before lines shone.
+- That the shine doesn't change the finished drawing isn't proved. It's tested, on a slow device too. The
+  examples' mirrors and light are tested against checksums from before lines shone.
 - Proved: each time that a half-drawn stroke is planned, its newest stretch gets arcs right up to its end,
   unless that stretch is under 20 units long. Earlier stretches' mirrors stay as they are. It's only
   tested that this happens at every move, how long a stretch is, and that the stretches join up.
@@ -202,7 +208,8 @@ checked at run time. No proof covers a call that panics or never ends.
 
 It's all in site/src, with each file's tests beside it. optics.tests has the plain tracer,
 crisp.tests chooses and converts kinds on the page, shining.tests watches strokes being drawn, and
-photo.tests reads a saved picture back. Commit what `stet prove` keeps in proofs/.
+photo.tests reads a saved picture back. The scripts in test/ drive the built site in Chromium, for what a
+page test can't imitate, such as a slow processor. Commit what `stet prove` keeps in proofs/.
 
 | Job | Files |
 |-|-|

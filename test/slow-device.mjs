@@ -32,6 +32,24 @@ for (const [kind, isReduced] of [["Glow", false], ["Crisp", false], ["Glow", tru
   })
 }
 
+visit("a line still shines as it's drawn on a slow phone", phone, async tab => {
+  await tab.slowDown(6)
+  const finger = await tab.pointer("finger")
+  await finger.sweep(line([-300, 0], [300, 0], 40))
+  await finger.sent
+  await tab.frame()
+  const reds = await tab.run(places => {
+    // This canvas has a pixel for every 2 units.
+    const pen = document.querySelector("#trail").getContext("2d")
+    return places.map(([x]) => {
+      const { data } = pen.getImageData(250 + x / 2, 247, 1, 7)
+      return Math.max(...data.filter((_, i) => i % 4 === 0))
+    })
+  }, line([-250, 0], [250, 0], 10))
+
+  assert(reds.every(red => red > 220), `${reds}`)
+})
+
 // A path of whole units, whose steps are all long enough to be kept. A seed gives the same one.
 function wandering(seed) {
   const chance = () => (seed = (seed * 48271) % 2147483647) / 2147483647

@@ -1,4 +1,5 @@
 // What the pointer is doing on the stage. Only the first finger down counts.
+import browser
 import ./dial
 import ./lens
 import ./motion
@@ -38,6 +39,23 @@ fn place_of(event: PointerEvent) -> Point {
   (point(event.x / event.width, event.y / event.height) - 0.5) * stage_width
 }
 
+// While the page is busy, the browser merges many moves into one event. Not every browser can say
+// what they were.
+fn moves_merged_in(event: PointerEvent) -> List<browser.PointerEvent> {
+  own = browser.event_of(event.handle)?.as<browser.PointerEvent>() else return []
+  if own.supports("getCoalescedEvents") { own.get_coalesced_events() } else { [] }
+}
+
+// Every place that the pointer has passed since its last event.
+fn path_of(event: PointerEvent) -> List<Point> {
+  moves = moves_merged_in(event)
+  if moves.is_empty() { return [place_of(event)] }
+  moves.map(step => {
+    back = point(step.client_x - event.client_x, step.client_y - event.client_y)
+    place_of(event) + back * (stage_width / event.width)
+  })
+}
+
 pub fn choose(kind: Kind) { @next_kind = kind }
 
 pub fn press(event: PointerEvent) {
@@ -67,7 +85,7 @@ pub fn move(event: PointerEvent) {
   if event.id != @pointer_id { return }
   if @gesture is :moving_sun { sky.pull_toward(place) }
   if edit @gesture is :drawing(drawn, shine) {
-    drawn.extend_to(place)
+    for passed in path_of(event) { drawn.extend_to(passed) }
     if edit shine is some(lit) { lit.follow(drawn) }
   }
 }
