@@ -98,11 +98,15 @@ class Tab {
 
   has(selector) { return this.run(selector => !!document.querySelector(selector), selector) }
 
+  shows(text) { return this.run(text => document.body.textContent.includes(text), text) }
+
   // Works a control where it is, without scrolling to it.
   async click(label) {
     await this.run(label => {
-      const controls = [...document.querySelectorAll("button, label")]
-      controls.find(control => control.textContent.trim() === label).click()
+      const named = [...document.querySelectorAll("button, label")]
+      const found = named.find(element => element.textContent.trim() === label)
+      const control = found.control ?? found
+      control.click()
     }, label)
 
     await this.frame()
