@@ -107,6 +107,9 @@ old link's light at three hours. The old examples' saved pictures were also comp
 shows meanwhile.** This is only tested, in Chromium with the devices emulated: with the processor slowed
 4 and 6 times, and with the page stalled under a mouse, a pen and a finger.
 
+**Nothing that the page itself does moves or resizes the vault during a stroke,** or a drag of the sun.
+This is only tested, on six screens, by working the controls and opening links while a pointer is held.
+
 **A stroke is split wherever it changes its direction of bend.**
 - Proved: unless a stroke is only a tap, its smoothed lines run from one end of it to the other, with
   no gap. A stroke here is the points that the page recorded, and no proof says that those follow the
@@ -201,6 +204,8 @@ checked at run time. No proof covers a call that panics or never ends.
 - Converting the opening swan makes it the visitor's own, so the next stroke adds to it.
 - A stroke holds 600 points, and the vault 200 arcs. The page says so at either limit.
 - The browser's menu doesn't open during a stroke or a drag of the sun, so a finger may rest.
+- The panel keeps its height during either, so that the vault stays put. If it has more to say meanwhile,
+  its foot may be cut off until the hand lifts.
 - After some 50 quick changes, as when Ctrl+Z is held, the address lags by up to half a second, and a
   reload then shows the drawing as it was. A copied link doesn't lag.
 

@@ -66,6 +66,7 @@ main > header p { margin: 0; color: var(--muted-foreground) }
 .hint small { display: block; font-size: 1.05rem; color: var(--muted-foreground) }
 
 .panel { grid-area: panel; padding: 1rem 1.5rem }
+.panel.held { overflow-y: clip }
 .panel > section { display: grid; gap: 0.6rem; padding: 0.9rem 0; border-top: 1px solid var(--border) }
 .panel p { margin: 0 }
 

@@ -68,7 +68,8 @@ const screens = [
 for (const screen of screens) {
   const title = `the vault stays put at ${screen.width} by ${screen.height}, whatever the page shows`
   visit(title, { ...screen, isReduced: true }, async tab => {
-    for (const [holding, place] of [["a stroke", [0, 440]], ["the sun", [556, 0]]]) {
+    // These places are on the left, where no notice covers them.
+    for (const [holding, place] of [["a stroke", [-200, 400]], ["the sun", [-556, 0]]]) {
       for (const isFollowing of [false, true]) {
         await tab.click("Fish")
         if (isFollowing !== (await tab.has(".story"))) await tab.click("Follow one ray")

@@ -1,5 +1,6 @@
 // What the pointer is doing on the stage. Only the first finger down counts.
 import browser
+import page
 import ./dial
 import ./lens
 import ./motion
@@ -18,6 +19,7 @@ type Gesture = idle | drawing(Stroke, Trail?) | moving_sun
 var gesture = Gesture.idle
 var pointer_id = 0
 var is_over_track = false
+var panel_height_at_press: F64? = none
 
 // The kind of the next stroke. One that's half drawn keeps the kind that it began with.
 pub var next_kind = Kind.glow
@@ -34,6 +36,10 @@ pub live chalk: List<Point> = if @gesture is :drawing(drawn, _) { drawn.places()
 pub live shine: Trail? = if @gesture is :drawing(_, lit) { lit } else { none }
 
 pub live is_out_of_chalk = @gesture is :drawing(drawn, _) and drawn.is_full()
+
+// The panel sets the page's length, so a change to its height can scroll the page, or add or remove
+// a scroll bar. Either would move the vault under the hand, so it keeps this height for a gesture.
+pub live panel_height: F64? = if @gesture is :idle { none } else { @panel_height_at_press }
 
 fn place_of(event: PointerEvent) -> Point {
   (point(event.x / event.width, event.y / event.height) - 0.5) * stage_width
@@ -63,6 +69,7 @@ pub fn press(event: PointerEvent) {
   if event.button != 0 or event.ctrl { return }
   if @gesture is not :idle and event.id != @pointer_id { return }
   @pointer_id = event.id
+  @panel_height_at_press = page.rect(".panel")?.height
   place = place_of(event)
   if event.touch and dial.is_finger_on_sun(place, sky.time) {
     sky.stop()

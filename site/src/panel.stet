@@ -12,7 +12,11 @@ import ./studio
 import ./sun
 
 pub view Panel() {
-  <div class="panel">
+  <div
+    class="panel"
+    class.held={hand.panel_height is not none}
+    style.height={if hand.panel_height is some(height) { "{height}px" }}
+  >
     <DrawingTools/>
     <SunTools/>
     <Tally/>
