@@ -114,6 +114,8 @@ class Tab {
 
   arcs() { return this.run(() => Number(document.querySelector(".tally dd").textContent)) }
 
+  hour() { return this.run(() => document.querySelector(".hour strong").textContent) }
+
   link() { return this.run(() => location.hash.slice(1)) }
 
   // The places of each stroke in the address.
