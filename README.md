@@ -6,6 +6,7 @@ painted: it appears because thousands of traced rays crowd together there.
 
 - **Draw** on the floor with a mouse, a pen or a finger. The line shines as you go, and a tap makes a
   spark. Ctrl+Z undoes a stroke, and Escape drops one that's half drawn.
+  A pen comes first, so your hand may rest on the floor.
 - **Choose Glow or Crisp** for the next stroke. Crisp suits writing. "Make all crisp" and "Make all
   glow" convert the whole drawing, as one step of Undo.
 - **Drag the sun** round its track, or use the slider, and the drawing melts. The mirrors are shaped
@@ -64,6 +65,9 @@ traced too, off mirrors that are planned for about 110 units of the stroke at a 
   slow device curves can come out angular.
 - A stroke that would pass 200 arcs is dropped whole, with a notice. One that the browser interrupts is
   dropped without.
+- A hand that touches and lifts with no pen down can't be told from a tap, so it leaves a spark.
+- A finger that lands near the sun takes the sun, even on the floor.
+- "Save a picture" ignores a press while it's busy.
 - Drawing needs a pointer. Everything else, including the examples, works from the keyboard.
 - A glowing piece is marked if its mirror can't stand 50 units back, even where a nearer one would fit.
   So a glowing tap is marked on a tenth of the floor, near the wall. A mirror that light only skims may
@@ -109,6 +113,11 @@ shows meanwhile.** This is only tested, in Chromium with the devices emulated: w
 
 **Nothing that the page itself does moves or resizes the vault during a stroke,** or a drag of the sun.
 This is only tested, on six screens, by working the controls and opening links while a pointer is held.
+
+**A pen comes first.** When one touches the floor, whatever a finger is doing on the stage is dropped, and
+the pen draws. That finger does nothing more until it touches again, and nor does one that lands on the
+stage while the pen is down. Between two fingers, the first counts. This is only tested, with an emulated
+pen, in every order that a hand's landing, moving and lifting can overlap the pen's.
 
 **A stroke is split wherever it changes its direction of bend.**
 - Proved: unless a stroke is only a tap, its smoothed lines run from one end of it to the other, with
@@ -203,9 +212,12 @@ checked at run time. No proof covers a call that panics or never ends.
 - A stroke keeps the kind that was chosen when it began. The choice isn't kept over a reload.
 - Converting the opening swan makes it the visitor's own, so the next stroke adds to it.
 - A stroke holds 600 points, and the vault 200 arcs. The page says so at either limit.
-- The browser's menu doesn't open during a stroke or a drag of the sun, so a finger may rest.
-- The panel keeps its height during either, so that the vault stays put. If it has more to say meanwhile,
-  its foot may be cut off until the hand lifts.
+- The browser's menu doesn't open during a stroke or a drag of the sun, so a finger may rest. Nor does it
+  while a pen, or a finger that a pen has displaced, is on the stage.
+- The panel keeps its height during a stroke or a drag of the sun, so that the vault stays put. If it has
+  more to say meanwhile, its foot may be cut off until the hand lifts.
+- A pen on the sun's track doesn't take over from a finger, and no pen takes over from a mouse. A finger
+  can still work the panel while a pen is down.
 - After some 50 quick changes, as when Ctrl+Z is held, the address lags by up to half a second, and a
   reload then shows the drawing as it was. A copied link doesn't lag.
 
@@ -214,7 +226,7 @@ checked at run time. No proof covers a call that panics or never ends.
 It's all in site/src, with each file's tests beside it. optics.tests has the plain tracer,
 crisp.tests chooses and converts kinds on the page, shining.tests watches strokes being drawn, and
 photo.tests reads a saved picture back. The scripts in test/ drive the built site in Chromium, for what a
-page test can't imitate, such as a slow processor. Commit what `stet prove` keeps in proofs/.
+page test can't imitate, such as a pen or a slow processor. Commit what `stet prove` keeps in proofs/.
 
 | Job | Files |
 |-|-|
@@ -222,7 +234,7 @@ page test can't imitate, such as a slow processor. Commit what `stet prove` keep
 | From an arc to a mirror | caustic, which has the math, and plan, crowding, mirror, screen |
 | From a mirror to light | sun, reflection, rays, film, draft, probe |
 | Lighting a half-drawn stroke | trail |
-| The page's state | studio, sky, hand, lens, address |
+| The page's state | studio, sky, hand, contacts, lens, address |
 | Painting | glow, masonry, dial, marks, workings, picture |
 | Views | app, stage, panel |
 

@@ -1,6 +1,8 @@
-// What the pointer is doing on the stage. Only the first finger down counts.
+// What the pointer is doing on the stage. Only the first one down counts, except that a pen on the
+// floor takes over from a finger.
 import browser
 import page
+import ./contacts { Contacts }
 import ./dial
 import ./lens
 import ./motion
@@ -18,6 +20,7 @@ type Gesture = idle | drawing(Stroke, Trail?) | moving_sun
 
 var gesture = Gesture.idle
 var pointer_id = 0
+var touching = Contacts()
 var is_over_track = false
 var panel_height_at_press: F64? = none
 
@@ -67,14 +70,22 @@ pub fn choose(kind: Kind) { @next_kind = kind }
 pub fn press(event: PointerEvent) {
   // On a Mac, a click with Ctrl opens a menu.
   if event.button != 0 or event.ctrl { return }
+  place = place_of(event)
+  is_on_floor = vault.holds(place)
+  if event.pen { @touching.land_pen(event.id, is_on_floor) }
+  if event.touch { @touching.land_finger(event.id) }
+
+  // A resting finger loses what it held, and can take nothing.
+  if @touching.is_resting(@pointer_id) { give_up() }
+  if @touching.is_resting(event.id) { return }
   if @gesture is not :idle and event.id != @pointer_id { return }
+
   @pointer_id = event.id
   @panel_height_at_press = page.rect(".panel")?.height
-  place = place_of(event)
   if event.touch and dial.is_finger_on_sun(place, sky.time) {
     sky.stop()
     @gesture = :moving_sun
-  } else if vault.holds(place) {
+  } else if is_on_floor {
     studio.make_way()
     sky.return_to_noon()
     lit: Trail? = if motion.is_wanted() { Trail() } else { none }
@@ -86,6 +97,7 @@ pub fn press(event: PointerEvent) {
 }
 
 pub fn move(event: PointerEvent) {
+  if @touching.is_resting(event.id) { return }
   place = place_of(event)
   @is_over_track = dial.is_on_track(place)
   if @gesture is :idle { lens.follow_near(place) }
@@ -101,17 +113,19 @@ pub fn lift(event: PointerEvent) {
   // What joins the drawing is the stroke that was in hand, whatever its trail was.
   claim before studio.add(added) { old @gesture is :drawing(drawn, _) and added == drawn }
 
+  @touching.lift(event.id)
   if event.id != @pointer_id { return }
   if replace(edit @gesture, :idle) is :drawing(drawn, _) { studio.add(drawn) }
 }
 
 pub fn lose(event: PointerEvent) {
+  @touching.lift(event.id)
   if event.id == @pointer_id { give_up() }
 }
 
 // A menu would take the pointer's release, and a phone asks for one whenever a finger rests.
 pub fn hold_off_menu(event: PointerEvent) {
-  if @gesture is not :idle { event.prevent_default() }
+  if @gesture is not :idle or @touching.has_pen_or_resting_finger() { event.prevent_default() }
 }
 
 pub fn give_up() { @gesture = :idle }

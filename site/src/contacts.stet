@@ -1,0 +1,29 @@
+// The pen and the fingers that are touching the stage, by their pointers' ids. A pen comes first,
+// so a finger that meets one is taken for part of a resting hand until it lifts.
+
+// Only the latest pen is kept, so a lift that was never reported can't shut fingers out for good.
+pub type Contacts { pen: Int? = none, heeded: List<Int> = [], resting: List<Int> = [] }
+
+pub fn Contacts.new() -> Contacts { Contacts {} }
+
+pub fn Contacts.is_resting(self, id: Int) -> Bool { @resting.has(id) }
+
+pub fn Contacts.has_pen_or_resting_finger(self) -> Bool {
+  @pen is not none or not @resting.is_empty()
+}
+
+pub fn Contacts.land_pen(edit self, id: Int, is_on_floor: Bool) {
+  @pen = id
+  if is_on_floor { @resting.append(replace(edit @heeded, [])) }
+}
+
+pub fn Contacts.land_finger(edit self, id: Int) {
+  @lift(id)
+  if @pen is none { @heeded.push(id) } else { @resting.push(id) }
+}
+
+pub fn Contacts.lift(edit self, id: Int) {
+  if @pen == id { @pen = none }
+  @heeded.retain(other => other != id)
+  @resting.retain(other => other != id)
+}
