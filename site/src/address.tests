@@ -1,4 +1,4 @@
-import test_tabs { css }
+import test_tabs { BrowserTab, css, wait }
 import ./plane { point }
 import ./visitor { arrive, draw, glow_at, settle, smile, smile_middle, stage, tally }
 
@@ -52,4 +52,35 @@ test "a damaged link is explained, and the page still works" {
   expect tab.attribute(css(stage), "aria-label") == "The vault’s floor, with 1 stroke on it"
   tab.visit("/#oops!")
   expect tally(tab) == ["1", "1"] and tab.address() == "/#fkfk"
+}
+
+fn paste(tab: BrowserTab, link: Str) {
+  (_, fragment) = link.cut('#')
+  tab.visit("/#{fragment else ""}")
+}
+
+test "a link to the opening swan shows it in a tab that's been drawn in, and can be undone" {
+  tab = arrive()
+  tab.click("Copy a link")
+  draw(tab, [point(-200, 0), point(200, 0)])
+  drawn = tab.address()
+  expect tally(tab)[0] == "4"
+  paste(tab, tab.copied() else panic("nothing was copied"))
+  expect tally(tab)[0] == "29"
+  tab.click("Undo")
+  expect tally(tab)[0] == "4" and tab.address() == drawn
+}
+
+test "Back to the opening page shows the swan, but Clear leaves the floor empty" {
+  tab = arrive()
+  tab.visit("/#fkfk")
+  expect tally(tab)[0] == "1"
+  tab.back()
+  expect tally(tab)[0] == "29"
+  tab.forward()
+  expect tally(tab)[0] == "1"
+  tab.click("Clear")
+  expect tally(tab)[0] == "0"
+  wait(5s)
+  expect tally(tab)[0] == "0"
 }
