@@ -1,7 +1,7 @@
 #!/usr/bin/env node
 // The stroke that's kept is the path that the hand took, however slow the device is.
 import assert from "node:assert/strict"
-import { along, line, stray, visits } from "./visitor.mjs"
+import { along, chances, line, stray, visits } from "./visitor.mjs"
 
 const visit = await visits()
 const phone = { width: 390, height: 800, isPhone: true }
@@ -52,8 +52,7 @@ visit("a line still shines as it's drawn on a slow phone", phone, async tab => {
 
 // A path of whole units, whose steps are all long enough to be kept. A seed gives the same one.
 function wandering(seed) {
-  const chance = () => (seed = (seed * 48271) % 2147483647) / 2147483647
-  const places = [[0, 0]]
+  const chance = chances(seed), places = [[0, 0]]
   while (places.length < 40) {
     const [x, y] = places.at(-1), angle = chance() * 2 * Math.PI, step = 8 + 25 * chance()
     const next = [x + step * Math.cos(angle), y + step * Math.sin(angle)].map(n => Math.round(n) + 0)

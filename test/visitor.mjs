@@ -34,6 +34,11 @@ export function along(curve, steps) {
   return Array.from({ length: steps + 1 }, (_, i) => curve(i / steps))
 }
 
+// A source of numbers from 0 to 1, which a seed repeats.
+export function chances(seed) {
+  return () => (seed = (seed * 48271) % 2147483647) / 2147483647
+}
+
 // How far the furthest of some places is from the line through `path`.
 export function stray(places, path) {
   const toStep = ([x, y], [ax, ay], [bx, by]) => {
@@ -49,7 +54,7 @@ export function stray(places, path) {
 class Tab {
   errors = []
 
-  static async open(browser, { width, height, isPhone = false, isReduced = false }) {
+  static async open(browser, { width, height, isPhone = false, isReduced = false, address }) {
     const { targetId } = await browser.send("Target.createTarget", { url: "about:blank" })
     const { sessionId } = await browser.send("Target.attachToTarget", { targetId, flatten: true })
     const tab = Object.assign(new Tab(), { browser, targetId, sessionId })
@@ -62,10 +67,19 @@ class Tab {
       features: [{ name: "prefers-reduced-motion", value: isReduced ? "reduce" : "no-preference" }],
     })
 
-    await tab.send("Page.navigate", { url: browser.origin })
+    await tab.send("Page.navigate", { url: address ?? browser.origin })
     await until("the page shows", () => tab.has(".stage"))
     await tab.frame()
     return tab
+  }
+
+  // The arcs that a fresh load of an address shows.
+  async arcsAt(address) {
+    const other = await Tab.open(this.browser, { width: 400, height: 400, isReduced: true, address })
+    const arcs = await other.arcs()
+    await other.close()
+    await this.send("Page.bringToFront")
+    return arcs
   }
 
   close() { return this.browser.send("Target.closeTarget", { targetId: this.targetId }) }
