@@ -171,8 +171,12 @@ on the stage and in a saved picture. That picture is the same to the byte once t
 **A drawing never has more than 200 arcs.** This is proved. So is that a stroke is refused only if it
 would take the drawing past them, and that the drawing is then unchanged.
 
-**A copied link opens the same drawing.** This is only tested, and it can fail for the opening swan (bug 2
-in REVIEWS.md). All that's proved is that the link ends with the text that was meant to follow its `#`.
+**A copied link opens the same drawing.** This is only tested. All that's proved is that the link ends with
+the text that was meant to follow its `#`.
+
+**An address shows the same drawing however it's reached:** by a fresh load, pasting, Back or Forward. So
+one with no drawing shows the opening swan, and Undo then brings back what was there, as after any link.
+This is only tested, against fresh loads, on random mixes of those with taps, Clear, Undo and Redo.
 
 Undo, gestures, brightness, the other figures below and the rest of the painting are only tested. That
 the browser's menu stays shut during a gesture has been checked only by hand. The limit of 600 points is
@@ -209,6 +213,10 @@ checked at run time. No proof covers a call that panics or never ends.
   keeps its own until the hand lifts. A stroke that's past the 200 arcs shines until then too.
 - If a stroke ends while an example's mirrors are still going up, the rest go up at once.
 - The opening swan makes way when a stroke begins, and stays away if that's dropped. Undo brings it back.
+- No address stands for an empty floor. Clear leaves one, but its address shows the swan when it's next
+  reached, as by a reload.
+- A damaged link is refused, with a notice. The tab keeps the drawing that it had, which on a fresh load is
+  the swan, and the address goes back to that drawing's.
 - A stroke keeps the kind that was chosen when it began. The choice isn't kept over a reload.
 - Converting the opening swan makes it the visitor's own, so the next stroke adds to it.
 - A stroke holds 600 points, and the vault 200 arcs. The page says so at either limit.

@@ -9,12 +9,22 @@ import ./studio
 
 live code = if studio.is_opening { "" } else { link.encode(studio.current) }
 
+// This follows arrivals, and not changes of address. Clear changes the address without bringing the
+// swan back, and the swan's link can then be pasted without changing it.
 task read {
-  restart on router.url
+  loop {
+    open(router.fragment())
+    await Window.wait_for(["popstate", "pageshow"])
+  }
+}
 
-  given = router.fragment()
-  if given == @code { return }
-  if link.decode(given) is some(shared) {
+fn open(given: Str) {
+  is_showing = if given.is_empty() { studio.is_opening } else { given == @code }
+  if is_showing { return }
+  if given.is_empty() {
+    studio.reopen()
+    sky.return_to_noon()
+  } else if link.decode(given) is some(shared) {
     studio.open(shared)
     sky.return_to_noon()
   } else {

@@ -84,3 +84,13 @@ test "Back to the opening page shows the swan, but Clear leaves the floor empty"
   wait(5s)
   expect tally(tab)[0] == "0"
 }
+
+test "a swan that's come back to is at noon, and makes way for a stroke as it did at first" {
+  tab = arrive("/#fkfk")
+  tab.type("Time of day", "900")
+  tab.visit("/#")
+  settle()
+  expect tab.value("Time of day") == "720" and tab.is_visible("Draw on the floor to begin your own")
+  draw(tab, smile)
+  expect tally(tab) == ["1", "1"]
+}

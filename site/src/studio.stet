@@ -37,8 +37,6 @@ action build_from(standing: F64) {
   @built = F64.infinity()
 }
 
-fn finish_building() { build_from(F64.infinity()) }
-
 var history = undo.History<Drawing>.new(max_steps: 200)
 pub live can_undo = @history.can_undo()
 pub live can_redo = @history.can_redo()
@@ -53,11 +51,17 @@ pub fn make_way() {
 
 pub fn clear() { change_to(Drawing(), standing: 0.0) }
 
-// The swan isn't worth an Undo to someone who came for another drawing.
+// The swan isn't worth an Undo to someone who came for another drawing, and has seen nothing else.
 pub fn open(take shared: Drawing) {
-  was_opening = @is_opening
+  is_untouched = @is_opening and not @can_undo and not @can_redo
   change_to(shared, standing: 0.0)
-  if was_opening { @history.clear() }
+  if is_untouched { @history.clear() }
+}
+
+// The swan comes back as it is when the page opens, but as a step of Undo.
+pub fn reopen() {
+  show(:swan)
+  @is_opening = true
 }
 
 pub fn show(example: Example) { change_to(drawing_of(example), standing: 0.0) }
@@ -81,9 +85,15 @@ fn change_to(take next: Drawing, standing: F64) {
 }
 
 pub fn go_back() {
-  if @history.undo(edit @current) { finish_building() }
+  if @history.undo(edit @current) { finish_step() }
 }
 
 pub fn go_forward() {
-  if @history.redo(edit @current) { finish_building() }
+  if @history.redo(edit @current) { finish_step() }
+}
+
+// What Undo or Redo brings back is the visitor's own, and its mirrors go up at once.
+fn finish_step() {
+  @is_opening = false
+  build_from(F64.infinity())
 }
