@@ -51,3 +51,25 @@ visit("Hello comes back by itself when the graphics restart", laptop, async tab 
   await tab.click("Undo")
   assert.equal(await tab.arcs(), 29)
 })
+
+// This finds the canvases on the stage, so one that's added later is held to the rule too.
+visit("each canvas comes back, even if it's the only one lost", { ...laptop, isReduced: false }, async tab => {
+  await tab.click("Hello")
+  await tab.click("Follow one ray")
+  const mouse = await tab.pointer("mouse")
+  await mouse.down([-200, 300])
+  await mouse.move([200, 300])
+  const before = await stillPicture(tab)
+  const canvases = await tab.run(() => [...document.querySelectorAll(".stage canvas")].map(it => it.id))
+  assert(canvases.includes("trail"))
+
+  for (const id of canvases) {
+    await tab.run(id => document.getElementById(id).getContext("2d").reset(), id)
+    assert((await picture(tab)) !== before, `${id} had nothing to lose`)
+    await tab.run(id => document.getElementById(id).dispatchEvent(new Event("contextrestored")), id)
+    assert((await stillPicture(tab)) === before, `${id} isn't as it was`)
+  }
+
+  await mouse.up()
+  assert.deepEqual((await tab.strokes()).at(-1), [[-200, 300], [200, 300]])
+})
