@@ -168,6 +168,9 @@ pen, in every order that a hand's landing, moving and lifting can overlap the pe
 **Moving the sun melts the drawing, and returning it brings the picture back.** This is only tested,
 on the stage and in a saved picture. That picture is the same to the byte once the sun has returned.
 
+**Once all is still, the stage shows the current drawing in its vault,** even after the browser's graphics
+have restarted. This is only tested, by restarting Chromium's, and by wiping each canvas in turn.
+
 **A drawing never has more than 200 arcs.** This is proved. So is that a stroke is refused only if it
 would take the drawing past them, and that the drawing is then unchanged.
 

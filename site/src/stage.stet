@@ -12,6 +12,10 @@ import ./sky
 import ./studio
 import ./workings
 
+// When the browser's graphics restart, it gives each canvas back blank. This counts those, and
+// every task that paints a canvas restarts on it.
+var wipes = 0
+
 pub view Stage() {
   var stones_canvas: HTMLCanvasElement? = none
   var fittings_canvas: HTMLCanvasElement? = none
@@ -21,14 +25,16 @@ pub view Stage() {
   // The stage's width in the screen's own pixels.
   var pixels = 800
 
-  fn measure(stage: HTMLElement) {
+  fn watch(stage: HTMLElement) {
+    // This event doesn't bubble up from a canvas.
+    stage.on_contextrestored(_ => @wipes += 1, capture: true)
     ResizeObserver(_ => {
       @pixels = (F64(stage.client_width) * window.device_pixel_ratio).to_int_clamped(200, 2400)
     }).observe(stage)
   }
 
   task paint_stones {
-    restart on @stones_canvas, @pixels
+    restart on @stones_canvas, @wipes, @pixels
 
     canvas = @stones_canvas else return
     pen = paint.begin(canvas, @pixels) else return
@@ -37,7 +43,7 @@ pub view Stage() {
   }
 
   task paint_fittings {
-    restart on @fittings_canvas, @pixels, studio.current, studio.built, lens.shows_mirrors
+    restart on @fittings_canvas, @wipes, @pixels, studio.current, studio.built, lens.shows_mirrors
 
     canvas = @fittings_canvas else return
     pen = paint.begin(canvas, @pixels) else return
@@ -45,7 +51,7 @@ pub view Stage() {
   }
 
   task paint_light {
-    restart on @light_canvas, studio.current, studio.built, sky.time
+    restart on @light_canvas, @wipes, studio.current, studio.built, sky.time
 
     canvas = @light_canvas else return
     glow.paint_draft(canvas, studio.pieces, sky.time, studio.built)
@@ -56,6 +62,7 @@ pub view Stage() {
 
   task paint_marks {
     restart on @marks_canvas,
+      @wipes,
       @pixels,
       studio.current,
       studio.built,
@@ -73,7 +80,7 @@ pub view Stage() {
     role="img"
     aria-label="The vault’s floor, with {studio.current.strokes.size.with_noun("stroke", "strokes")} on it"
     style.cursor={hand.cursor}
-    on.mount={measure(element)}
+    on.mount={watch(element)}
     on.pointerdown={hand.press(event)}
     on.pointermove={hand.move(event)}
     on.pointerup={hand.lift(event)}
@@ -100,7 +107,7 @@ view TrailLight() {
   var trail_canvas: HTMLCanvasElement? = none
 
   task paint_trail {
-    restart on @trail_canvas, hand.chalk, studio.current, sky.time
+    restart on @trail_canvas, @wipes, hand.chalk, studio.current, sky.time
 
     (canvas, lit) = (@trail_canvas else return, hand.shine else return)
     glow.paint_trail(canvas, lit, studio.pieces, sky.time)
