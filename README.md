@@ -5,8 +5,8 @@ sunlight along it. The glowing line is a caustic, like the bright curve in a sun
 painted: it appears because thousands of traced rays crowd together there.
 
 - **Draw** on the floor with a mouse, a pen or a finger. The line shines as you go, and a tap makes a
-  spark. Ctrl+Z undoes a stroke, and Escape drops one that's half drawn.
-  A pen comes first, so your hand may rest on the floor.
+  spark. Ctrl+Z undoes a stroke, and Escape drops one that's half drawn. A pen comes first, so your
+  hand may rest on the floor.
 - **Choose Glow or Crisp** for the next stroke. Crisp suits writing. "Make all crisp" and "Make all
   glow" convert the whole drawing, as one step of Undo.
 - **Drag the sun** round its track, or use the slider, and the drawing melts. The mirrors are shaped
@@ -41,7 +41,8 @@ optics alone.
 ## While a stroke is being drawn
 
 The line shines behind the pointer, in Glow and in Crisp, with a mouse, a pen or a finger. That light is
-traced too, off mirrors that are planned for about 110 units of the stroke at a time.
+traced too, off mirrors that are planned for about 110 units of the stroke at a time, or more when a
+slow device has to catch up.
 
 - It has the gold of a finished line, and is about as bright. It may be a little soft, and needn't match
   the finished stroke exactly.
@@ -179,7 +180,8 @@ the text that was meant to follow its `#`.
 
 **An address shows the same drawing however it's reached:** by a fresh load, pasting, Back or Forward. So
 one with no drawing shows the opening swan, and Undo then brings back what was there, as after any link.
-This is only tested, against fresh loads, on random mixes of those with taps, Clear, Undo and Redo.
+This is only tested, against fresh loads, on random mixes of those with taps, Clear, Undo and Redo. A
+damaged link is refused instead, as is said below.
 
 Undo, gestures, brightness, the other figures below and the rest of the painting are only tested. That
 the browser's menu stays shut during a gesture has been checked only by hand. The limit of 600 points is

@@ -1,5 +1,8 @@
 # Reviews
 
+The four bugs below have been fixed, and a pen now comes first. The owner settled the other questions as
+the page behaves. README.md says what holds today.
+
 ## 2027-01-09, at 7f5125c
 
 Two bugs. Places are (x, y) in the vault's units. The built page was driven in headless Chromium, so

@@ -14,6 +14,7 @@ const visit = await visits([
 ])
 
 const laptop = { width: 1000, height: 600, isReduced: true }
+const laptopWithMotion = { ...laptop, isReduced: false }
 
 // Reading a canvas's pixels could move it off the GPU, so this asks for a picture of the screen.
 async function picture(tab) {
@@ -53,7 +54,7 @@ visit("Hello comes back by itself when the graphics restart", laptop, async tab 
 })
 
 // This finds the canvases on the stage, so one that's added later is held to the rule too.
-visit("each canvas comes back, even if it's the only one lost", { ...laptop, isReduced: false }, async tab => {
+visit("each canvas comes back, even if it's the only one lost", laptopWithMotion, async tab => {
   await tab.click("Hello")
   await tab.click("Follow one ray")
   const mouse = await tab.pointer("mouse")
