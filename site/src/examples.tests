@@ -1,13 +1,12 @@
 import crc
-import ./plan { plan }
 import ./rays
+import ./shapes { pieces_of }
 import ./sun
-import ./tracery { chain_of }
-import ./visitor { traced_light }
+import ./tracing { traced_pixels }
 
 test "every mirror of every example fits" {
   example = Example.all[each(0..Example.all.size)]
-  expect plan(example.strokes().map(chain_of)).all(piece => piece.mirror.fits)
+  expect pieces_of(example.strokes()).all(piece => piece.mirror.fits)
 }
 
 test "Hello is crisp, and the other examples glow" {
@@ -20,7 +19,7 @@ test "at noon, there's a dark gap between each letter of Hello and the next" {
   letters = [0, 3, 7, 9, 11, strokes.size]
   var right_edge = -500.0
   for i in 1..letters.size {
-    pieces = plan(strokes[letters[i - 1]..letters[i]].map(chain_of))
+    pieces = pieces_of(strokes[letters[i - 1]..letters[i]])
     traced = pieces.flat_map(piece => rays.trace(piece.mirror, sun.light_at(sun.noon)))
     lit = traced.map(ray => ray.bounce.at.x) + traced.map(ray => ray.end().x)
     expect lit.all(x => x > right_edge + 25.0)
@@ -39,9 +38,9 @@ test "each example has the same mirrors and light as it always had" {
     (Example.spiral, 4229919409, 2702551225),
     (Example.hello, 3183185073, 1321132725),
   )
-  pieces = plan(example.strokes().map(chain_of))
+  pieces = pieces_of(example.strokes())
   corners = pieces.flat_map(piece => piece.mirror.line)
   outline = corners.map(at => "{at.x.to_fixed(6)},{at.y.to_fixed(6)}").join(" ")
   expect Int(crc.crc32(0, outline)) == mirrors
-  expect Int(crc.crc32(0, traced_light(pieces, sun.noon))) == light
+  expect Int(crc.crc32(0, traced_pixels(pieces, sun.noon))) == light
 }

@@ -1,12 +1,11 @@
 import ./arc { Arc }
 import ./examples { Example }
-import ./plan { plan }
 import ./plane { point, rotated }
 import ./rays { ray_from }
-import ./shapes { round }
+import ./shapes { lone_piece, pieces_of, round }
 import ./stroke { Kind, Stroke }
 import ./sun
-import ./tracery { Chain, chain_of }
+import ./tracing { traced_film }
 
 test "a ray leaves the same light for its length in any direction, on any size of film" {
   size = each(100, 250)
@@ -23,15 +22,6 @@ test "a ray lights its own path evenly, and nothing else" {
   expect film.cells.count(light => light > 0.0) == 30
 }
 
-fn ring_lit_at(time: sun.Time) -> Film {
-  var film = Film(500)
-  for piece in plan([chain_of(round(point(0, 0), 150, 0, 360))]) {
-    for ray in rays.trace(piece.mirror, sun.light_at(time)) { film.expose(ray) }
-  }
-
-  film
-}
-
 // How many of 36 spokes are brightest where they cross the ring, and white-hot there.
 fn spokes_in_focus(film: Film) -> Size {
   List.filled_by(36, i => rotated(point(1, 0), F64(i) * 0.1745)).count(spoke => {
@@ -41,10 +31,11 @@ fn spokes_in_focus(film: Film) -> Size {
 }
 
 test "a drawn ring is the brightest thing on the floor at noon, and has melted an hour later" {
-  at_noon = ring_lit_at(sun.noon)
+  ring = pieces_of([round(point(0, 0), 150, 0, 360)])
+  at_noon = traced_film(ring, sun.noon, size: 500)
   expect spokes_in_focus(at_noon) == 36
   expect at_noon.light_at(point(0, 0)) == 0.0
-  expect spokes_in_focus(ring_lit_at(sun.noon + 60)) <= 3
+  expect spokes_in_focus(traced_film(ring, sun.noon + 60, size: 500)) <= 3
 }
 
 test "no light develops as black, and more light is never darker" {
@@ -62,11 +53,7 @@ test "a busy drawing gets a lower exposure, and a lone spark no more than a spar
 // The most light that's found across the middle of an arc, which has the floor to itself.
 fn peak_of(length: F64, lead: F64) -> F64 {
   arc = Arc.between(point(0, length / 2.0), point(0, -length / 2.0), lead, lead, true)
-  var film = Film(900)
-  for ray in rays.trace(plan([Chain { arcs: [arc] }])[0].mirror, sun.light_at(sun.noon)) {
-    film.expose(ray)
-  }
-
+  film = traced_film([lone_piece(arc)], sun.noon)
   List.filled_by(9, i => film.light_at(arc.at(0.5) + point(F64(i - 4), 0))).max() else 0.0
 }
 
@@ -77,12 +64,8 @@ test "arcs of any length and turn glow about as brightly as one another" {
 
 // The most light across each of many places on a drawing's arcs, once it's exposed, dimmest first.
 fn peaks_along(strokes: [Stroke], kind: Kind) -> List<F64> {
-  pieces = plan(strokes.map(drawn => chain_of(drawn.made(kind))))
-  var film = Film(900)
-  for piece in pieces {
-    for ray in rays.trace(piece.mirror, sun.light_at(sun.noon)) { film.expose(ray) }
-  }
-
+  pieces = pieces_of(strokes.map(drawn => drawn.made(kind)))
+  film = traced_film(pieces, sun.noon)
   gain = gain_for(pieces.sum(piece => piece.mirror.noon_light))
   var peaks = List<F64>()
   for piece in pieces {

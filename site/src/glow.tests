@@ -2,9 +2,8 @@ import test_tabs { BrowserTab, css, open_blank_tab }
 import ./examples { Example }
 import ./plane { point }
 import ./tracery
-import ./visitor {
-  arrive, drag, draw, glow_at, settle, smile, smile_middle, tally, traced_hello, traced_swan,
-}
+import ./tracing { traced_example }
+import ./visitor { arrive, drag, draw, glow_at, settle, smile, smile_middle, tally }
 
 with test_tabs
 
@@ -24,11 +23,11 @@ fn expect_light(tab: BrowserTab, traced: [u8], size: Int = 900) {
 test "the stage shows just the light that's traced, as the sun leaves noon and returns" {
   set_time_limit(2m)
   tab = arrive()
-  at_noon = traced_swan(720)
+  at_noon = traced_example(:swan, 720)
   expect_light(tab, at_noon)
   tab.type("Time of day", "600")
   settle()
-  expect_light(tab, traced_swan(600))
+  expect_light(tab, traced_example(:swan, 600))
   tab.click("Back to noon")
   settle()
   expect_light(tab, at_noon)
@@ -42,7 +41,7 @@ test "the draft that's shown while the sun moves has the whole drawing at noon" 
   }
 
   // A draft has about 3,000 rays, which is one in four of the swan's.
-  expect_light(tab, traced_swan(720, size: 500, stride: 4), size: 500)
+  expect_light(tab, traced_example(:swan, 720, size: 500, stride: 4), size: 500)
 }
 
 test "a visitor who wants less motion still gets the light, and the sun's return" {
@@ -60,12 +59,12 @@ test "the stage and its draft show the traced light of a crisp drawing too" {
   tab.click("Hello")
   settle()
   expect tally(tab)[0] == tally(tab)[1] and tab.texts(css(".misfits")).join("") == ""
-  expect_light(tab, traced_hello(720))
+  expect_light(tab, traced_example(:hello, 720))
   tab.type("Time of day", "750")
   settle()
-  expect_light(tab, traced_hello(750))
+  expect_light(tab, traced_example(:hello, 750))
 
   // A draft has one in two of its rays.
   drag(tab, [point(278, -481.5), point(0, -556)])
-  expect_light(tab, traced_hello(720, size: 500, stride: 2), size: 500)
+  expect_light(tab, traced_example(:hello, 720, size: 500, stride: 2), size: 500)
 }

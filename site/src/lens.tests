@@ -1,8 +1,7 @@
 import test_tabs { BrowserTab, css }
-import ./plan { plan }
 import ./plane { point }
+import ./shapes { pieces_of }
 import ./stroke { Stroke }
-import ./tracery
 import ./visitor {
   along_wall, arrive, draw, fitting_at, glow_at, mark_at, point_at, smile, smile_middle,
 }
@@ -14,7 +13,7 @@ fn story(tab: BrowserTab) -> Text { tab.texts(css(".story")).join("") }
 test "hiding the mirrors leaves their light" {
   tab = arrive()
   draw(tab, smile)
-  on_mirror = plan([tracery.chain_of(Stroke.through(smile))])[0].mirror.line[200]
+  on_mirror = pieces_of([Stroke.through(smile)])[0].mirror.line[200]
   expect [-1.0, 0.0, 1.0].any(y => mark_at(tab, on_mirror + point(0, y)).b > 120)
   tab.click("Show mirrors")
   expect mark_at(tab, on_mirror).a == 0 and glow_at(tab, smile_middle) > 220
@@ -42,7 +41,7 @@ test "pointing at an arc follows its ray, which misses once the sun moves" {
   }
 
   // It comes straight down to its mirror, from the wall.
-  pieces = plan([tracery.chain_of(Stroke(point(0, -200))), tracery.chain_of(Stroke.through(smile))])
+  pieces = pieces_of([Stroke(point(0, -200)), Stroke.through(smile)])
   bounce = probe.at_stop(pieces, 22, 720)?.path.first()?.bounce else panic("it has no ray")
   expect [-1.0, 0.0, 1.0].any(x => mark_at(tab, bounce.at + point(x, -150)).a > 150)
 
@@ -66,7 +65,7 @@ test "the followed ray stays in the drawing as that shrinks" {
 test "a mirror that can't fit isn't drawn in silver" {
   tab = arrive()
   draw(tab, along_wall)
-  line = plan([tracery.chain_of(Stroke.through(along_wall))])[0].mirror.line
+  line = pieces_of([Stroke.through(along_wall)])[0].mirror.line
   colors = List.filled_by(8, i => mark_at(tab, line[i * line.size / 8]))
   expect colors.any(color => color.a > 0) and colors.all(color => color.r >= color.b)
 }
@@ -75,7 +74,7 @@ test "the stage shows a crisp mirror and its screen under the light, unless they
   tab = arrive()
   tab.click("Crisp")
   draw(tab, smile)
-  strip = plan([tracery.chain_of(Stroke.through(smile, kind: :crisp))])[0].mirror
+  strip = pieces_of([Stroke.through(smile, kind: :crisp)])[0].mirror
   plate = strip.screen else panic("it should fit")
   (on_mirror, on_screen) = (strip.line[300], plate.from.mix(plate.to, 0.5))
   expect [-1.0, 0.0, 1.0].any(y => fitting_at(tab, on_mirror + point(0, y)).b > 120)

@@ -2,7 +2,7 @@ import crc
 import ./plan { plan }
 import ./plane { point }
 import ./shapes { scribble }
-import ./visitor { traced_light }
+import ./tracing { traced_pixels }
 
 test "a link is short and plain" {
   whole = Drawing.of([Stroke.through([point(0, 0), point(12, -468)]), Stroke(point(-1, 1))])
@@ -53,6 +53,6 @@ const old_link = "98fkcce0fkfkioh8m0fk-akakakdodsdo-fkp0-e20cfk08h60c"
 test "an old link has the same light as it always had" {
   (time, sum) = each((540, 996095219), (720, 1218539854), (900, 3965203375))
   whole = decode(old_link) else panic("it was refused")
-  expect Int(crc.crc32(0, traced_light(plan(whole.chains), time))) == sum
+  expect Int(crc.crc32(0, traced_pixels(plan(whole.chains), time))) == sum
   expect encode(whole) == old_link and whole.strokes.all(drawn => drawn.kind == :glow)
 }

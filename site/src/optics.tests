@@ -3,14 +3,12 @@
 // by angles.
 import ./arc { Arc }
 import ./mirror { Mirror }
-import ./plan { plan }
 import ./plane { Point, distance, point, rotated }
 import ./rays
 import ./screen { Screen }
-import ./shapes { mug, scrawl, scribble }
+import ./shapes { lone_piece, mug, pieces_of, scrawl, scribble }
 import ./stroke { Kind, Spot, Stroke }
 import ./sun
-import ./tracery { Chain, chain_of }
 
 data Crossing { step: Int, distance: F64 }
 
@@ -73,8 +71,8 @@ fn expect_plain_paths(strip: Mirror, time: sun.Time, every_nth: Int) {
 
 // The stroke's mirrors, both when it's glowing and when it's crisp.
 fn mirrors_of(drawn: Stroke) -> List<Mirror> {
-  chains = Kind.all.map(kind => chain_of(drawn.made(kind)))
-  plan(chains).map(piece => piece.mirror).filter(strip => strip.fits)
+  pieces = pieces_of(Kind.all.map(kind => drawn.made(kind)))
+  pieces.map(piece => piece.mirror).filter(strip => strip.fits)
 }
 
 test "at any hour, the mirrors of any stroke send light where the plain tracer does" (
@@ -89,12 +87,8 @@ test "at any hour, the mirrors of any stroke send light where the plain tracer d
 // A tight arc has a deep mirror, which shades itself and strikes its own light most often.
 test "so do the deepest mirrors, all through the day" {
   end = rotated(point(0, -20), F64(each(-2..=2)) * 0.5)
-  strip = plan([
-    Chain {
-      arcs: [Arc.between(point(0, 0), end, 1.0, 1.0, each(true, false))],
-      kind: each(Kind.glow, Kind.crisp),
-    },
-  ])[0].mirror
+  arc = Arc.between(point(0, 0), end, 1.0, 1.0, each(true, false))
+  strip = lone_piece(arc, each(Kind.glow, Kind.crisp)).mirror
   expect strip.fits
   for time in sun.dawn..=sun.dusk by 20 { expect_plain_paths(strip, time, 23) }
 }
@@ -127,6 +121,6 @@ test "every mirror that fits is hollow" (first: Spot, second: Spot, seed: u64) {
 test "so are those whose arcs run almost along the sunlight" {
   end = rotated(point(0, each(10.0, 160.0)), F64(each(-10..=10)) * 0.03)
   arc = Arc.between(point(0, 400) - end, point(0, 400), 0.0, 0.1, each(true, false))
-  strip = plan([Chain { arcs: [arc], kind: each(Kind.glow, Kind.crisp) }])[0].mirror
+  strip = lone_piece(arc, each(Kind.glow, Kind.crisp)).mirror
   if strip.fits { expect_hollow(strip) }
 }

@@ -1,14 +1,11 @@
 import test_tabs { BrowserTab, TestColor, wait }
 import ./examples { Example }
 import ./photo { Photo }
-import ./plan { plan }
 import ./plane { Point }
+import ./shapes { pieces_of }
 import ./stroke { Stroke }
-import ./tracery
-import ./visitor {
-  along_wall, arrive, draw, is_warning, mark_at, on_badge, saved, settle, smile, traced_hello,
-  traced_swan,
-}
+import ./tracing { traced_example }
+import ./visitor { along_wall, arrive, draw, is_warning, mark_at, on_badge, saved, settle, smile }
 
 with test_tabs
 
@@ -52,7 +49,7 @@ test "all over the floor, the picture shows the light that's traced for its hour
   tab.click("Show mirrors")
   tab.type("Time of day", "{time}")
   photo = Photo(saved(tab))
-  traced = if is_crisp { traced_hello(time) } else { traced_swan(time) }
+  traced = traced_example(if is_crisp { :hello } else { :swan }, time)
   for y in 0..1400 by 2 {
     for x in 0..1400 by 2 {
       place = place_of(x, y)
@@ -72,7 +69,7 @@ test "showing the mirrors adds nothing to the picture but them and their sunbeam
   shown = Photo(saved(tab))
   tab.click("Show mirrors")
   hidden = Photo(saved(tab))
-  line = plan([tracery.chain_of(Stroke.through(smile))])[0].mirror.line
+  line = pieces_of([Stroke.through(smile)])[0].mirror.line
   expect smile.all(place => plane.distance_to_line(place, line) > 80.0)
 
   var changed = 0
@@ -98,7 +95,7 @@ test "the picture marks an arc whose mirror can't fit, whether or not it shows t
   expect is_warning(color_at(photo, on_badge))
 
   // Light is never bluer than it's red, and silver is.
-  on_mirror = plan([tracery.chain_of(Stroke.through(smile))])[0].mirror.line[200]
+  on_mirror = pieces_of([Stroke.through(smile)])[0].mirror.line[200]
   across = [-1.0, 0.0, 1.0].map(y => color_at(photo, on_mirror + point(0, y)))
   expect across.any(color => color.b > color.r + 20) == shows_mirrors
 }
@@ -107,7 +104,7 @@ test "the picture shows the sun where it stands, and its beams from there" {
   set_time_limit(2m)
   tab = arrive()
   draw(tab, [point(0, 0)])
-  line = plan([tracery.chain_of(Stroke(point(0, 0)))])[0].mirror.line
+  line = pieces_of([Stroke(point(0, 0))])[0].mirror.line
   left_end = line.min_by(corner => corner.x) else panic("a mirror has corners")
   beside = List.filled_by(30, i => left_end + point(-10, F64(i) - 20.0))
   at_noon = Photo(saved(tab))
@@ -144,7 +141,7 @@ test "crisp mirrors and screens show in the picture, look different, and never d
   shown = Photo(saved(tab))
   tab.click("Show mirrors")
   hidden = Photo(saved(tab))
-  pieces = plan(Example.swan.strokes().map(drawn => tracery.chain_of(drawn.made(:crisp))))
+  pieces = pieces_of(Example.swan.strokes().map(drawn => drawn.made(:crisp)))
   plates = pieces.filter_map(piece => piece.mirror.screen)
 
   var silver = 0, rim = 0

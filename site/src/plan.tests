@@ -1,15 +1,12 @@
 import math { tau }
 import random
 import ./plane { distance, point }
-import ./shapes { crisp_line, round, scrawl, scribble, wave }
+import ./shapes { crisp_line, lone_piece, pieces_of, round, scrawl, scribble, wave }
 import ./stroke { Spot, Stroke }
-import ./tracery { chain_of }
 import ./vault
 
-fn pieces_of(drawn: Stroke) -> List<Piece> { plan([chain_of(drawn)]) }
-
 test "a circle's mirrors all fit, and keep clear of it" {
-  pieces = pieces_of(round(point(0, 0), each(60.0, 150.0, 250.0), 0, 360))
+  pieces = pieces_of([round(point(0, 0), each(60.0, 150.0, 250.0), 0, 360)])
   for piece in pieces {
     expect piece.mirror.fits
     expect piece.mirror.line.all(corner => piece.arc.distance_to(corner) > 40.0)
@@ -17,18 +14,18 @@ test "a circle's mirrors all fit, and keep clear of it" {
 }
 
 test "no mirror fits for a stroke along the top of the wall" {
-  expect pieces_of(round(point(0, 0), 494, -130, -50)).all(piece => not piece.mirror.fits)
+  expect pieces_of([round(point(0, 0), 494, -130, -50)]).all(piece => not piece.mirror.fits)
 }
 
 test "a later stroke leaves the earlier mirrors where they were" {
-  first = chain_of(wave(3, 60))
-  alone = plan([first])
-  expect plan([first, chain_of(round(point(0, 300), 100, 0, 300))])[..alone.size] == alone
+  first = wave(3, 60)
+  alone = pieces_of([first])
+  expect pieces_of([first, round(point(0, 300), 100, 0, 300)])[..alone.size] == alone
 }
 
 test "two strokes in the same place get mirrors in different places" {
-  chain = chain_of(round(point(0, 0), 150, 60, 110))
-  [first, second] = plan([chain, chain])[..] else panic("there should be two pieces")
+  drawn = round(point(0, 0), 150, 60, 110)
+  [first, second] = pieces_of([drawn, drawn])[..] else panic("there should be two pieces")
   expect plane.distance_to_line(second.mirror.line[100], first.mirror.line) > 15.0
 }
 
@@ -47,7 +44,7 @@ fn has_roomy_mirror(arc: Arc) -> Bool {
 }
 
 test "a piece is marked only if no mirror for it would fit" (first: Spot, rest: List<Spot>) {
-  for piece in pieces_of(scribble(first, rest[..min(rest.size, 3)])) {
+  for piece in pieces_of([scribble(first, rest[..min(rest.size, 3)])]) {
     if piece.mirror.fits { continue }
     expect not has_roomy_mirror(piece.arc) and not has_roomy_mirror(piece.arc.reversed())
   }
@@ -85,17 +82,17 @@ test "an arc that's slid to the wall is lit for as long as a mirror fits" (seed:
       }
     }
 
-    expect plan([Chain { arcs: [lit else panic("there's room in the middle")] }])[0].mirror.fits
+    expect lone_piece(lit else panic("there's room in the middle")).mirror.fits
   }
 }
 
 test "a piece is lit if its one mirror only just fits" {
   drawn = Stroke.through([point(46, 444), point(54, 414), point(56, 383)])
-  expect pieces_of(drawn).map(piece => piece.mirror.fits) == [true]
+  expect pieces_of([drawn]).map(piece => piece.mirror.fits) == [true]
 }
 
 test "every step of a mirror that fits is a facet" (first: Spot, rest: List<Spot>, kind: Kind) {
-  for piece in pieces_of(scribble(first, rest[..min(rest.size, 3)]).made(kind)) {
+  for piece in pieces_of([scribble(first, rest[..min(rest.size, 3)]).made(kind)]) {
     if piece.mirror.fits {
       expect piece.mirror.facets.size == piece.mirror.line.size - 1
     }
@@ -104,7 +101,7 @@ test "every step of a mirror that fits is a facet" (first: Spot, rest: List<Spot
 
 // The planner measures this at only some corners, so those between may come a hair nearer.
 test "a mirror stands 50 units back from the place that it lights" (first: Spot, rest: List<Spot>) {
-  for piece in pieces_of(scribble(first, rest[..min(rest.size, 3)])) {
+  for piece in pieces_of([scribble(first, rest[..min(rest.size, 3)])]) {
     if not piece.mirror.fits { continue }
     for i, place in piece.arc.points(piece.mirror.line.size - 1) {
       expect distance(place, piece.mirror.line[i]) > 49.9
@@ -113,8 +110,8 @@ test "a mirror stands 50 units back from the place that it lights" (first: Spot,
 }
 
 test "a mirror that can't fit adds nothing to the rays or to the exposure" {
-  lit = pieces_of(wave(2, 40))
-  both = lit + pieces_of(round(point(0, 0), 494, -130, -50))
+  lit = pieces_of([wave(2, 40)])
+  both = lit + pieces_of([round(point(0, 0), 494, -130, -50)])
   expect both.size > lit.size
   expect ray_count(both) == ray_count(lit) and noon_light(both) == noon_light(lit)
 }
@@ -171,13 +168,13 @@ test "a crisp mirror comes within 8 units, and is the nearer of those that fit" 
   seed: u64,
 ) {
   for drawn in [scribble(first, [second]), scrawl(seed, 40)] {
-    pieces = pieces_of(drawn.made(:crisp))
+    pieces = pieces_of([drawn.made(:crisp)])
     for piece in pieces[..min(pieces.size, 3)] { expect_nearer_close_mirror(piece) }
   }
 }
 
 test "that holds all round the wall, where one of them or both may not fit" {
-  pieces = pieces_of(round(point(0, 0), each(440.0, 470.0, 494.0), 0, 360).made(:crisp))
+  pieces = pieces_of([round(point(0, 0), each(440.0, 470.0, 494.0), 0, 360).made(:crisp)])
   for piece in pieces { expect_nearer_close_mirror(piece) }
 }
 
@@ -189,21 +186,21 @@ test "a crisp line's light runs up the page, or the way that it was drawn if it'
     (point(0, 150), false),
     (point(200, 9), false),
   )
-  for piece in pieces_of(crisp_line(-end, end)) {
+  for piece in pieces_of([crisp_line(-end, end)]) {
     expect throws_of(piece.arc, piece.mirror.line).all(throw => (throw > 0.0) == runs_forward)
   }
 }
 
 test "a crisp stroke has the arcs of a glowing one" (first: Spot, second: Spot, third: Spot) {
   drawn = scribble(first, [second, third])
-  expect pieces_of(drawn.made(:crisp)).map(piece => piece.arc)
-    == pieces_of(drawn).map(piece => piece.arc)
+  expect pieces_of([drawn.made(:crisp)]).map(piece => piece.arc)
+    == pieces_of([drawn]).map(piece => piece.arc)
 }
 
 test "near the wall a crisp tap fits where a glowing one doesn't, but a crisp line may not" {
-  expect not pieces_of(Stroke(point(0, 450)))[0].mirror.fits
-  expect pieces_of(Stroke(point(0, 450), kind: :crisp))[0].mirror.fits
-  expect pieces_of(crisp_line(point(0, 494), point(0, 400))).map(piece => piece.mirror.fits)
+  expect not pieces_of([Stroke(point(0, 450))])[0].mirror.fits
+  expect pieces_of([Stroke(point(0, 450), kind: :crisp)])[0].mirror.fits
+  expect pieces_of([crisp_line(point(0, 494), point(0, 400))]).map(piece => piece.mirror.fits)
     == [false]
 }
 
@@ -211,7 +208,7 @@ test "a stroke of either kind leaves every earlier piece as it was" (
   kinds: (Kind, Kind),
   seed: u64,
 ) {
-  first = chain_of(wave(2, 60).made(kinds.0))
-  alone = plan([first])
-  expect plan([first, chain_of(scrawl(seed, 200).made(kinds.1))])[..alone.size] == alone
+  first = wave(2, 60).made(kinds.0)
+  alone = pieces_of([first])
+  expect pieces_of([first, scrawl(seed, 200).made(kinds.1)])[..alone.size] == alone
 }

@@ -1,12 +1,10 @@
 import ./arc { Arc }
-import ./plan { plan }
 import ./plane { point }
-import ./shapes
-import ./tracery { Chain }
+import ./shapes { crisp_line, lone_piece, pieces_of, round }
 
 // The middle of this arc runs straight across the sunlight, so its ray has to turn through 90°.
 fn level_arc(y: F64) -> List<Piece> {
-  plan([Chain { arcs: [Arc.between(point(-60, y), point(60, y), 0.1, 0.1, true)] }])
+  [lone_piece(Arc.between(point(-60, y), point(60, y), 0.1, 0.1, true))]
 }
 
 test "the middle ray of a level arc meets its mirror at 45°" {
@@ -32,7 +30,7 @@ test "only a stop that's within reach is picked" {
 }
 
 test "at noon every stop's ray finds its own mark, whichever way the light runs" {
-  pieces = plan([tracery.chain_of(shapes.round(point(0, 0), 150, 0, 360))])
+  pieces = pieces_of([round(point(0, 0), 150, 0, 360)])
   for stop in 0..pieces.size * stops_an_arc {
     expect at_stop(pieces, stop, sun.noon)?.story().ends_with("grazes the arc.") == true
   }
@@ -41,13 +39,12 @@ test "at noon every stop's ray finds its own mark, whichever way the light runs"
 // This arc climbs at 30°, so the ray at its middle turns through 60° or 120°.
 test "the story gives the ray's own angles, and not always 45°" {
   end = plane.rotated(point(60, 0), (-30.0).to_radians())
-  expect at_stop(plan([Chain { arcs: [Arc.between(-end, end, 0.1, 0.1, false)] }]), 7, sun.noon)
-      ?.story()
+  expect at_stop([lone_piece(Arc.between(-end, end, 0.1, 0.1, false))], 7, sun.noon)?.story()
     == "Arc 1 bends left. This ray comes in at 30.0° to the normal, leaves at 30.0°, and grazes the arc."
 }
 
 test "a crisp ray's story says that it ends on the screen, when it does and not otherwise" {
-  pieces = plan([tracery.chain_of(shapes.crisp_line(point(-200, 0), point(200, 0)))])
+  pieces = pieces_of([crisp_line(point(-200, 0), point(200, 0))])
   for stop in 0..pieces.size * stops_an_arc {
     expect at_stop(pieces, stop, sun.noon)
         ?.story()
@@ -67,7 +64,7 @@ test "a crisp ray's story says that it ends on the screen, when it does and not 
 }
 
 test "it says so too if the ray strikes its mirror again on the way" {
-  pieces = plan([tracery.chain_of(shapes.crisp_line(point(0, 0), point(-11, -160)))])
+  pieces = pieces_of([crisp_line(point(0, 0), point(-11, -160))])
   probes =
     List.filled_by(stops_an_arc, stop => at_stop(pieces, stop, sun.noon) else panic("no probe"))
   expect probes.any(followed => followed.path.size > 1)

@@ -1,10 +1,9 @@
-import ./plan { Piece, plan }
+import ./plan { Piece }
 import ./plane { distance, point }
 import ./screen { Screen }
-import ./shapes { mug, round, scribble, wave }
+import ./shapes { mug, pieces_of, round, scribble, wave }
 import ./stroke { Kind, Spot }
 import ./sun
-import ./tracery { chain_of }
 
 const noon_light = sun.light_at(sun.noon)
 
@@ -72,24 +71,22 @@ fn expect_lit_all_along(piece: Piece) {
 }
 
 test "at noon, rays graze every part of each arc" (first: Spot, rest: List<Spot>, kind: Kind) {
-  for piece in plan([chain_of(scribble(first, rest[..min(rest.size, 2)]).made(kind))]) {
+  for piece in pieces_of([scribble(first, rest[..min(rest.size, 2)]).made(kind)]) {
     if piece.mirror.fits { expect_lit_all_along(piece) }
   }
 }
 
 test "that holds for curves in every direction too" {
   kind = each(Kind.glow, Kind.crisp)
-  for piece in plan([
-    chain_of(round(point(0, 0), each(25.0, 90.0, 260.0), 7, 367).made(kind)),
-    chain_of(wave(4, 80).made(kind)),
-  ]) {
+  circle = round(point(0, 0), each(25.0, 90.0, 260.0), 7, 367)
+  for piece in pieces_of([circle.made(kind), wave(4, 80).made(kind)]) {
     expect piece.mirror.fits
     expect_lit_all_along(piece)
   }
 }
 
 test "at any hour, every ray leaves a mirror at the angle that it arrived" (time: sun.Time) {
-  for piece in plan([chain_of(round(point(30, 0), 120, 0, 200))]) {
+  for piece in pieces_of([round(point(30, 0), 120, 0, 200)]) {
     for ray in trace(piece.mirror, sun.light_at(time), stride: 40) {
       expect plane.distance_to_line(ray.bounce.at, piece.mirror.line) < 1e-6
       expect ray.bounce.angle_in().is_near(ray.bounce.angle_out(), 1e-6)

@@ -1,14 +1,11 @@
-import ./plan { Piece, plan }
+import ./plan { Piece }
 import ./plane { distance, point }
 import ./rays { Ray }
-import ./shapes { crisp_line, round, scrawl, scribble }
+import ./shapes { crisp_line, lone_piece, pieces_of, round, scrawl, scribble }
 import ./stroke { Spot, Stroke }
 import ./sun
-import ./tracery { Chain, chain_of }
 
 const noon_light = sun.light_at(sun.noon)
-
-fn pieces_of(drawn: Stroke) -> List<Piece> { plan([chain_of(drawn.made(:crisp))]) }
 
 fn is_at_wall(place: Point) -> Bool { place.length().is_near(500.0, 1e-6) }
 
@@ -58,7 +55,7 @@ test "a screen is just past its arc, and catches all the noon light with little 
   seed: u64,
 ) {
   for drawn in [scribble(first, [second]), scrawl(seed, 60)] {
-    for piece in pieces_of(drawn) { expect_snug_screen(piece) }
+    for piece in pieces_of([drawn.made(:crisp)]) { expect_snug_screen(piece) }
   }
 }
 
@@ -67,21 +64,21 @@ test "so is that of an arc that's long, lopsided or bent past a right angle" {
     each((20.0, 1.0, 1.0), (170.0, 0.2, 0.7), (170.0, 0.7, 0.2), (170.0, 0.0, 0.0))
   end = plane.rotated(point(0, -chord), F64(each(-3..=3)) * 0.5)
   arc = Arc.between(-end / 2.0, end / 2.0, lead, trail, each(true, false))
-  [piece] = plan([Chain { arcs: [arc], kind: :crisp }])[..] else panic("an arc is one piece")
+  piece = lone_piece(arc, :crisp)
   expect piece.mirror.fits
   expect_snug_screen(piece)
 }
 
 // These lean so little that their light runs down the page, and skims its mirror.
 test "so is that of a line whose rays strike its mirror again, and it catches those too" {
-  piece = pieces_of(crisp_line(point(0, 0), point(-each(10.0, 11.0, 14.0), -160)))[0]
+  piece = pieces_of([crisp_line(point(0, 0), point(-each(10.0, 11.0, 14.0), -160))])[0]
   expect_snug_screen(piece)
   traced = rays.trace(piece.mirror, noon_light)
   expect traced.size > piece.mirror.facets.size and not traced.any(ray => is_at_wall(ray.end()))
 }
 
 test "the wall cuts a screen short, and its piece is still lit" {
-  pieces = pieces_of(crisp_line(point(-400, -130), point(-400, -290)))
+  pieces = pieces_of([crisp_line(point(-400, -130), point(-400, -290))])
   for piece in pieces { expect_snug_screen(piece) }
   expect pieces.any(
     piece => piece.mirror.screen is some(plate) and [plate.from, plate.to].any(is_at_wall)
@@ -90,16 +87,16 @@ test "the wall cuts a screen short, and its piece is still lit" {
 
 // No spot is further out than these, and their sparks reach to a unit from the wall.
 test "a tap right by the wall still has its screen" {
-  [piece] = pieces_of(Stroke { spots: [Spot { x: 0, y: -495 }], kind: :crisp })[..]
+  [piece] = pieces_of([Stroke { spots: [Spot { x: 0, y: -495 }], kind: :crisp }])[..]
     else panic("a tap is one piece")
   expect piece.mirror.fits
   expect_snug_screen(piece)
 }
 
 test "a marked piece has no screen and no rays, and a glowing one has no screen" {
-  marked = pieces_of(crisp_line(point(0, 494), point(0, 400)))[0].mirror
+  marked = pieces_of([crisp_line(point(0, 494), point(0, 400))])[0].mirror
   expect not marked.fits and marked.screen is none and rays.trace(marked, noon_light).is_empty()
-  expect plan([chain_of(round(point(0, 0), 150, 0, 360))]).all(piece => piece.mirror.screen is none)
+  expect pieces_of([round(point(0, 0), 150, 0, 360)]).all(piece => piece.mirror.screen is none)
 }
 
 // Whether the ray starts on one side of the screen and ends well on the other, between its ends.
@@ -112,7 +109,7 @@ fn passes_through(ray: Ray, plate: Screen) -> Bool {
 }
 
 test "at any hour, no ray passes through its own screen" (seed: u64, minutes: i8, time: sun.Time) {
-  for piece in pieces_of(scrawl(seed, 100)) {
+  for piece in pieces_of([scrawl(seed, 100).made(:crisp)]) {
     plate = piece.mirror.screen else continue
     for hour in [time, sun.noon + Int(minutes)] {
       traced = rays.trace(piece.mirror, sun.light_at(hour), stride: 3)
@@ -122,9 +119,9 @@ test "at any hour, no ray passes through its own screen" (seed: u64, minutes: i8
 }
 
 test "a glowing line's light passes a crisp line's screen" {
-  glowing = chain_of(Stroke.through([point(-200, 0), point(200, 0)]))
-  alone = plan([glowing])
-  both = plan([glowing, chain_of(crisp_line(point(0, 0), point(0, 150)))])
+  glowing = Stroke.through([point(-200, 0), point(200, 0)])
+  alone = pieces_of([glowing])
+  both = pieces_of([glowing, crisp_line(point(0, 0), point(0, 150))])
   expect both[..alone.size] == alone
 
   plate = both[alone.size].mirror.screen else panic("it should fit")
@@ -135,7 +132,7 @@ test "a glowing line's light passes a crisp line's screen" {
 test "a crisp line's light keeps within 30 units of it at noon, and reaches the wall at 15:00" {
   end = each(point(200, 0), point(0, 150))
   drawn = crisp_line(-end, end)
-  for piece in pieces_of(drawn) {
+  for piece in pieces_of([drawn]) {
     for ray in rays.trace(piece.mirror, noon_light) {
       expect [ray.bounce.at, ray.end()].all(at => plane.distance_to_line(at, drawn.places()) < 30.0)
     }

@@ -1,9 +1,12 @@
-// Strokes and mirrors that several files' tests use.
+// Strokes, pieces and mirrors that several files' tests use.
 import math { pi }
 import random
+import ./arc { Arc }
 import ./mirror { Mirror }
+import ./plan { Piece, plan }
 import ./plane { Point, point }
-import ./stroke { Spot, Stroke }
+import ./stroke { Kind, Spot, Stroke }
+import ./tracery { Chain, chain_of }
 
 // Part of a circle, from one angle to another, in degrees clockwise from the right.
 pub fn round(center: Point, radius: F64, from: F64, to: F64) -> Stroke {
@@ -32,6 +35,15 @@ pub fn scrawl(seed: u64, width: F64) -> Stroke {
 
 // A ruled crisp line.
 pub fn crisp_line(from: Point, to: Point) -> Stroke { Stroke.through([from, to], kind: :crisp) }
+
+// The plan of a drawing that has just these strokes, each of its own kind.
+pub fn pieces_of(strokes: [Stroke]) -> List<Piece> { plan(strokes.map(chain_of)) }
+
+// The plan of an arc that has the floor to itself.
+pub fn lone_piece(arc: Arc, kind: Kind = :glow) -> Piece {
+  [piece] = plan([Chain { arcs: [arc], kind }])[..] else panic("an arc is one piece")
+  piece
+}
 
 // The far side of a mug, with a radius of 300, from one angle to another.
 pub fn mug(from: F64, to: F64) -> Mirror {

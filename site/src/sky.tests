@@ -1,12 +1,11 @@
 import test_tabs { BrowserTab, css, wait }
-import ./plan { plan }
 import ./plane { point }
+import ./shapes { pieces_of }
+import ./stroke { Stroke }
 import ./visitor {
   arrive, drag, draw, glow_at, mark_at, on_stage, stage, point_at, settle, smile, smile_middle,
   tally,
 }
-import ./tracery
-import ./stroke
 
 with test_tabs
 
@@ -114,7 +113,7 @@ test "the drawing melts while the sun is still moving" {
 test "sunbeams come in from where the sun is" {
   tab = arrive()
   draw(tab, [point(0, 0)])
-  line = plan([tracery.chain_of(stroke.Stroke(point(0, 0)))])[0].mirror.line
+  line = pieces_of([Stroke(point(0, 0))])[0].mirror.line
   left_end = line.min_by(corner => corner.x) else panic("a mirror has corners")
   beside = List.filled_by(30, i => left_end + point(-10, F64(i) - 20.0))
   expect beside.all(place => mark_at(tab, place).a == 0)

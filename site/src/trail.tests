@@ -1,9 +1,9 @@
 import random
 import ./examples { Example }
 import ./plane { Point, point, rotated }
-import ./rays
-import ./shapes { round, wave }
+import ./shapes { pieces_of, round, wave }
 import ./stroke { Kind }
+import ./tracing { traced_film }
 
 fn first_spots(drawn: Stroke, count: Int) -> Stroke {
   Stroke { spots: drawn.spots[..count], kind: drawn.kind }
@@ -29,15 +29,6 @@ fn wandering(seed: u64, radius: F64, kind: Kind) -> Stroke {
   }
 
   drawn
-}
-
-fn whole_light(pieces: [Piece], time: sun.Time, size: Size) -> Film {
-  var light = Film(size)
-  for piece in pieces {
-    for ray in rays.trace(piece.mirror, sun.light_at(time)) { light.expose(ray) }
-  }
-
-  light
 }
 
 // The light at places up to 5 units from this one.
@@ -90,7 +81,7 @@ test "at any hour, the light is just that of its mirrors' rays" {
   (kind, time) = (each(Kind.glow, Kind.crisp), each(720, 721, 540))
   trail = trail_of(wave(3, 40).made(kind))
   expect 0 < trail.kept < trail.pieces.size and trail.pieces.all(piece => piece.kind == kind)
-  expect trail.light_at(time) == whole_light(trail.pieces, time, 500)
+  expect trail.light_at(time) == traced_film(trail.pieces, time, size: 500)
 }
 
 test "a line shines about as brightly as it will when it's finished" {
@@ -105,10 +96,10 @@ test "a line shines about as brightly as it will when it's finished" {
     Example.spiral.strokes()[0],
   )
   drawn = shape.made(each(Kind.glow, Kind.crisp))
-  (trail, finished) = (trail_of(drawn), plan([tracery.chain_of(drawn)]))
+  (trail, finished) = (trail_of(drawn), pieces_of([drawn]))
   places = trail.pieces.flat_map(piece => piece.arc.points(8))
   shining = brightness(places, trail.light_at(sun.noon), trail.pieces)
-  expect 0.8 < shining / brightness(places, whole_light(finished, sun.noon, 900), finished) < 1.25
+  expect 0.8 < shining / brightness(places, traced_film(finished, sun.noon), finished) < 1.25
 }
 
 test "away from the wall, a line has no dark gap" (seed: u64, kind: Kind) {

@@ -1,12 +1,6 @@
 // What a visitor does and sees, for the page tests. Places are in the vault's units.
 import test_tabs { BrowserTab, TestColor, css, open_tab, wait }
-import ./examples { Example }
-import ./film { Film }
-import ./plan { Piece, plan }
 import ./plane { Point, point }
-import ./rays
-import ./sun
-import ./tracery
 
 pub const stage = ".stage"
 
@@ -100,32 +94,6 @@ pub fn fitting_at(tab: BrowserTab, place: Point) -> TestColor {
 
 // The numbers of arcs and of mirrors.
 pub fn tally(tab: BrowserTab) -> List<Text> { tab.texts(css(".tally dd"))[..2].map(text => text) }
-
-// The light of some pieces as the tracer gives it, with no page: four bytes for each cell of the
-// film.
-pub fn traced_light(
-  pieces: [Piece],
-  time: sun.Time,
-  size: Size = 900,
-  stride: Int = 1,
-) -> List<u8> {
-  var light = Film(size), pixels = List.filled(size * size * 4, u8(0))
-  for piece in pieces {
-    for ray in rays.trace(piece.mirror, sun.light_at(time), stride) { light.expose(ray) }
-  }
-
-  lit = pieces.filter(piece => piece.mirror.fits)
-  light.develop(film.gain_for(lit.sum(piece => piece.mirror.noon_light)), edit pixels)
-  pixels
-}
-
-pub fn traced_swan(time: sun.Time, size: Size = 900, stride: Int = 1) -> List<u8> {
-  traced_light(plan(Example.swan.strokes().map(tracery.chain_of)), time, size, stride)
-}
-
-pub fn traced_hello(time: sun.Time, size: Size = 900, stride: Int = 1) -> List<u8> {
-  traced_light(plan(Example.hello.strokes().map(tracery.chain_of)), time, size, stride)
-}
 
 // This stroke is one arc, with no room for its mirror. The badge that marks it covers `on_badge`.
 pub const along_wall: List<Point> = [point(-50, -488), point(0, -492), point(50, -488)]
