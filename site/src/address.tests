@@ -1,6 +1,7 @@
 import test_tabs { BrowserTab, css, wait }
+import ./canvases { brightness_at }
 import ./plane { point }
-import ./visitor { arrive, draw, glow_at, settle, smile, smile_middle, stage, tally }
+import ./visitor { arrive, draw, settle, smile, smile_middle, stage, tally }
 
 with test_tabs
 
@@ -9,10 +10,10 @@ test "a drawing outlasts a reload, and so does an Undo" {
   draw(tab, smile)
   draw(tab, [point(0, -200)])
   tab.click("Undo")
-  before = glow_at(tab, smile_middle)
+  before = brightness_at(tab, smile_middle)
   tab.reload()
   settle()
-  expect tally(tab) == ["1", "1"] and glow_at(tab, smile_middle) > 220 and before > 200
+  expect tally(tab) == ["1", "1"] and brightness_at(tab, smile_middle) > 220 and before > 200
   expect tab.is_disabled("Undo") and tab.count(css(".hint")) == 0
 }
 
@@ -26,7 +27,7 @@ test "a copied link shows a friend the same drawing" {
   (_, fragment) = (tab.copied() else "").cut('#')
   friend = arrive("/#{fragment else ""}")
   expect friend.texts(css(".tally dd")) == tab.texts(css(".tally dd"))
-  expect glow_at(friend, smile_middle) == glow_at(tab, smile_middle)
+  expect brightness_at(friend, smile_middle) == brightness_at(tab, smile_middle)
 }
 
 test "a link that's opened over a drawing can be undone" {
@@ -42,7 +43,7 @@ test "a link that's opened brings the sun back, so that its drawing shows" {
   tab.type("Time of day", "900")
   tab.visit("/#fkfk")
   settle()
-  expect tab.value("Time of day") == "720" and glow_at(tab, point(0, 0)) > 220
+  expect tab.value("Time of day") == "720" and brightness_at(tab, point(0, 0)) > 220
 }
 
 test "a damaged link is explained, and the page still works" {

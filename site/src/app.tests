@@ -1,8 +1,9 @@
 import test_tabs { css, wait }
+import ./canvases { brightness_at, color_on, is_dark, shines }
 import ./plane { Point, point }
 import ./visitor {
-  along_wall, arrive, drag, draw, glow_at, is_dark, mark_at, on_badge, on_stage, point_at, settle,
-  shines, smile, smile_middle, stage, tally,
+  along_wall, arrive, drag, draw, on_badge, on_stage, point_at, settle, smile, smile_middle, stage,
+  tally,
 }
 
 with test_tabs
@@ -11,12 +12,12 @@ const swan_belly = point(10, 198)
 
 test "the page opens on a lit swan, which makes way for the first stroke" {
   tab = arrive()
-  expect glow_at(tab, swan_belly) > 220 and glow_at(tab, smile_middle) < 120
+  expect brightness_at(tab, swan_belly) > 220 and brightness_at(tab, smile_middle) < 120
   expect tab.is_visible("Draw on the floor to begin your own")
 
   draw(tab, smile)
-  expect glow_at(tab, swan_belly) < 40 and glow_at(tab, smile_middle) > 220
-  expect glow_at(tab, smile_middle - point(0, 30)) == 0
+  expect brightness_at(tab, swan_belly) < 40 and brightness_at(tab, smile_middle) > 220
+  expect brightness_at(tab, smile_middle - point(0, 30)) == 0
   expect tally(tab) == ["1", "1"] and not tab.is_visible("Draw on the floor to begin your own")
 }
 
@@ -25,10 +26,10 @@ test "for a visitor who wants less motion, a stroke is only chalk until it's fin
   tab.set_reduced_motion(true)
   drag(tab, smile)
   settle()
-  expect mark_at(tab, smile_middle).a > 100 and is_dark(tab, smile_middle)
+  expect color_on(tab, :marks, smile_middle).a > 100 and is_dark(tab, smile_middle)
   tab.pointer_up()
   settle()
-  expect mark_at(tab, smile_middle).a < 40 and glow_at(tab, smile_middle) > 220
+  expect color_on(tab, :marks, smile_middle).a < 40 and brightness_at(tab, smile_middle) > 220
 }
 
 test "an S gets a mirror for each bend, and a tap gets one more" {
@@ -36,7 +37,7 @@ test "an S gets a mirror for each bend, and a tap gets one more" {
   draw(tab, List.filled_by(21, i => point(F64(i) * 13.0, 12.0 * (F64(i) * 0.314).sin())))
   expect tally(tab) == ["2", "2"]
   draw(tab, [point(-100, -100)])
-  expect tally(tab) == ["3", "3"] and glow_at(tab, point(-100, -100)) > 220
+  expect tally(tab) == ["3", "3"] and brightness_at(tab, point(-100, -100)) > 220
 }
 
 // A dot turns through 73.7°, so its mirror has 120 + 463 facets.
@@ -52,8 +53,8 @@ test "an arc whose mirror can't fit is marked, and stays dark" {
   draw(tab, along_wall)
   expect tab.texts(css(".tally dd")) == ["1", "0", "0"]
   expect tab.has_text(css(".misfits"), "for 1 marked arc won’t fit")
-  mark = mark_at(tab, on_badge)
-  expect mark.r > 240 and mark.g < 130 and glow_at(tab, point(0, -490)) == 0
+  mark = color_on(tab, :marks, on_badge)
+  expect mark.r > 240 and mark.g < 130 and brightness_at(tab, point(0, -490)) == 0
 
   draw(tab, smile)
   expect tally(tab) == ["2", "1"] and tab.has_text(css(".misfits"), "for 1 marked arc won’t fit")
@@ -62,7 +63,8 @@ test "an arc whose mirror can't fit is marked, and stays dark" {
 test "a stroke that leaves the vault slides along the wall" {
   tab = arrive()
   drag(tab, [point(0, 300), point(0, 560), point(60, 560)])
-  expect mark_at(tab, point(0, 540)).a == 0 and mark_at(tab, point(53, 491)).a > 100
+  expect color_on(tab, :marks, point(0, 540)).a == 0
+    and color_on(tab, :marks, point(53, 491)).a > 100
 }
 
 test "Escape drops the stroke that's being drawn" {
@@ -96,7 +98,7 @@ test "a second finger doesn't spoil a stroke, and an interrupted one is dropped"
   tab.finger_down(css(stage), other.x, other.y)
   tab.finger_move(css(stage), to.x, to.y)
   tab.cancel_touch()
-  expect tally(tab) == ["1", "1"] and mark_at(tab, point(100, 0)).a < 100
+  expect tally(tab) == ["1", "1"] and color_on(tab, :marks, point(100, 0)).a < 100
 }
 
 test "Undo and Redo step through the strokes, and back to the swan" {
@@ -107,7 +109,7 @@ test "Undo and Redo step through the strokes, and back to the swan" {
   draw(tab, [point(0, -200)])
   tab.click("Undo")
   settle()
-  expect tally(tab) == ["1", "1"] and glow_at(tab, point(0, -200)) < 60
+  expect tally(tab) == ["1", "1"] and brightness_at(tab, point(0, -200)) < 60
   tab.press("ctrl+z")
   expect tally(tab) == ["0", "0"]
   tab.press("ctrl+z")
@@ -116,7 +118,7 @@ test "Undo and Redo step through the strokes, and back to the swan" {
   tab.press("ctrl+shift+z")
   tab.click("Redo")
   settle()
-  expect tally(tab) == ["1", "1"] and glow_at(tab, smile_middle) > 220
+  expect tally(tab) == ["1", "1"] and brightness_at(tab, smile_middle) > 220
   draw(tab, [point(0, 300)])
   expect tab.is_disabled("Redo")
 }
@@ -134,10 +136,10 @@ test "Clear leaves no light at all, and can be undone" {
   tab = arrive()
   tab.click("Clear")
   settle()
-  expect glow_at(tab, swan_belly) == 0 and tab.is_disabled("Clear")
+  expect brightness_at(tab, swan_belly) == 0 and tab.is_disabled("Clear")
   tab.click("Undo")
   settle()
-  expect glow_at(tab, swan_belly) > 220
+  expect brightness_at(tab, swan_belly) > 220
 }
 
 test "an example can be drawn on, and choosing it twice is one step" {
@@ -168,7 +170,7 @@ test "earlier light stays on when a stroke ends" {
   draw(tab, smile)
   drag(tab, [point(-300, -200), point(300, -200)])
   tab.pointer_up()
-  expect glow_at(tab, smile_middle) > 200 and glow_at(tab, point(250, -202)) > 200
+  expect brightness_at(tab, smile_middle) > 200 and brightness_at(tab, point(250, -202)) > 200
 }
 
 test "a link's mirrors go up in the order they were drawn, and so do those of Make all" {
@@ -177,9 +179,9 @@ test "a link's mirrors go up in the order they were drawn, and so do those of Ma
   tab.set_frame_rate(20)
   if each(true, false) { tab.reload() } else { tab.click("Make all crisp") }
   wait(300ms)
-  expect glow_at(tab, point(-220, -202)) > 200 and glow_at(tab, point(250, -202)) < 150
+  expect brightness_at(tab, point(-220, -202)) > 200 and brightness_at(tab, point(250, -202)) < 150
   settle()
-  expect glow_at(tab, point(250, -202)) > 220
+  expect brightness_at(tab, point(250, -202)) > 220
 }
 
 test "Undo while mirrors are going up leaves the earlier drawing whole" {
@@ -187,7 +189,7 @@ test "Undo while mirrors are going up leaves the earlier drawing whole" {
   tab.click("Heart")
   wait(400ms)
   tab.click("Undo")
-  expect glow_at(tab, swan_belly) > 200
+  expect brightness_at(tab, swan_belly) > 200
 }
 
 test "the page fits a phone either way up, and drawing lands where it should" {
@@ -197,7 +199,7 @@ test "the page fits a phone either way up, and drawing lands where it should" {
   expect not tab.overflows_horizontally(css("html"))
   expect tab.bounding_box(css(stage)).height <= F64(height)
   draw(tab, [point(100, -100)])
-  expect glow_at(tab, point(100, -100)) > 200
+  expect brightness_at(tab, point(100, -100)) > 200
 }
 
 test "a stroke that's asked for a menu goes on, and ends with its button's release" {

@@ -1,9 +1,10 @@
 // Choosing, converting and keeping the kinds of strokes, as a visitor does.
 import test_tabs { BrowserTab, css }
+import ./canvases { brightness_at }
 import ./link
 import ./plane { Point, point }
 import ./stroke { Kind }
-import ./visitor { arrive, drag, draw, glow_at, saved, settle, tally }
+import ./visitor { arrive, drag, draw, saved, settle, tally }
 
 with test_tabs
 
@@ -31,7 +32,7 @@ test "the choice starts on Glow, and sets the kind of the next stroke alone" {
   tab.click("Crisp")
   expect choice(tab) == ["Crisp"] and tally(tab) == ["1", "0"] and kinds(tab) == [:glow]
   draw(tab, [point(0, 450)])
-  expect tally(tab) == ["2", "1"] and glow_at(tab, point(1, 450)) > 220
+  expect tally(tab) == ["2", "1"] and brightness_at(tab, point(1, 450)) > 220
 
   drag(tab, level)
   tab.press_in("Glow", "enter")
@@ -65,7 +66,7 @@ test "Undo, Redo and a reload keep each stroke's kind" {
   tab.click("Redo")
   tab.reload()
   settle()
-  expect kinds(tab) == [:glow, :crisp] and glow_at(tab, point(2, -100)) == 0
+  expect kinds(tab) == [:glow, :crisp] and brightness_at(tab, point(2, -100)) == 0
   expect not tab.is_disabled("Make all crisp") and not tab.is_disabled("Make all glow")
 }
 

@@ -1,23 +1,22 @@
 import test_tabs { BrowserTab, css, open_blank_tab }
+import ./canvases { brightness_at, expect_cells }
 import ./examples { Example }
 import ./plane { point }
 import ./tracery
 import ./tracing { traced_example }
-import ./visitor { arrive, drag, draw, glow_at, settle, smile, smile_middle, tally }
+import ./visitor { arrive, drag, draw, settle, smile, smile_middle, tally }
 
 with test_tabs
 
 // This reads a line of cells that slants across the whole floor, and the brightest in some rows.
 fn expect_light(tab: BrowserTab, traced: [u8], size: Int = 900) {
-  pixels_a_cell = tab.bounding_box(css("#light")).width / F64(size)
+  var cells = List<(Int, Int)>()
   for row in size / 9..size * 8 / 9 by 10 {
     brightest = List.filled_by(size, x => x).max_by(x => traced[(row * size + x) * 4]) else 0
-    for column in [row, brightest] {
-      (x, y) = ((F64(column) + 0.5) * pixels_a_cell, (F64(row) + 0.5) * pixels_a_cell)
-      (shown, wanted) = (tab.color_at(css("#light"), x, y), traced[(row * size + column) * 4..])
-      expect [shown.r, shown.g, shown.b, shown.a] == wanted[..4].map(byte => Int(byte))
-    }
+    cells.extend([(row, row), (brightest, row)])
   }
+
+  expect_cells(tab, :light, cells, traced, size)
 }
 
 test "the stage shows just the light that's traced, as the sun leaves noon and returns" {
@@ -37,7 +36,7 @@ test "the draft that's shown while the sun moves has the whole drawing at noon" 
   tab = arrive()
   drag(tab, [point(278, -481.5), point(0, -556)])
   for arc in Example.swan.strokes().flat_map(tracery.arcs_of) {
-    for place in arc.points(4)[1..4] { expect glow_at(tab, place) > 150 }
+    for place in arc.points(4)[1..4] { expect brightness_at(tab, place) > 150 }
   }
 
   // A draft has about 3,000 rays, which is one in four of the swan's.
@@ -50,7 +49,7 @@ test "a visitor who wants less motion still gets the light, and the sun's return
   tab.visit("/")
   tab.type("Time of day", "900")
   draw(tab, smile)
-  expect tab.value("Time of day") == "720" and glow_at(tab, smile_middle) > 220
+  expect tab.value("Time of day") == "720" and brightness_at(tab, smile_middle) > 220
 }
 
 test "the stage and its draft show the traced light of a crisp drawing too" {

@@ -1,17 +1,16 @@
 import test_tabs { BrowserTab, css }
+import ./canvases { color_on, is_warning }
 import ./plane { point }
 import ./stroke { Stroke }
 import ./tracery
-import ./visitor {
-  along_wall, arrive, draw, is_warning, mark_at, on_badge, settle, smile, smile_middle, tally,
-}
+import ./visitor { along_wall, arrive, draw, on_badge, settle, smile, smile_middle, tally }
 
 with test_tabs
 
 fn expect_only_misfit_marked(tab: BrowserTab) {
   settle()
-  expect is_warning(mark_at(tab, on_badge))
-  expect not is_warning(mark_at(tab, smile_middle + point(0, 6)))
+  expect is_warning(color_on(tab, :marks, on_badge))
+  expect not is_warning(color_on(tab, :marks, smile_middle + point(0, 6)))
 }
 
 test "an arc whose mirror can't fit stays marked, whatever else is shown" {
@@ -33,7 +32,7 @@ test "the mark goes with Undo, and comes back with Redo and after a reload" {
   draw(tab, smile)
   draw(tab, along_wall)
   tab.click("Undo")
-  expect mark_at(tab, on_badge).a == 0
+  expect color_on(tab, :marks, on_badge).a == 0
   tab.click("Redo")
   expect_only_misfit_marked(tab)
   tab.reload()
@@ -47,8 +46,9 @@ test "every arc that has no room is dashed and counted" {
   expect tally(tab) == ["2", "0"] and tab.has_text(css(".misfits"), "for 2 marked arcs won’t fit")
   for places in strokes {
     // The dashes are thin, so few pixels are wholly red. These points stop short of the badge.
-    colors =
-      tracery.arcs_of(Stroke.through(places))[0].points(100)[..30].map(at => mark_at(tab, at))
+    colors = tracery.arcs_of(Stroke.through(places))[0]
+      .points(100)[..30]
+      .map(at => color_on(tab, :marks, at))
     expect colors.any(color => color.r > 240 and color.g < 130 and color.a > 200)
   }
 }

@@ -1,11 +1,12 @@
 import test_tabs { BrowserTab, TestColor, wait }
+import ./canvases { across, color_on, is_warning }
 import ./examples { Example }
 import ./photo { Photo }
 import ./plane { Point }
 import ./shapes { pieces_of }
 import ./stroke { Stroke }
 import ./tracing { traced_example }
-import ./visitor { along_wall, arrive, draw, is_warning, mark_at, on_badge, saved, settle, smile }
+import ./visitor { along_wall, arrive, draw, on_badge, saved, settle, smile }
 
 with test_tabs
 
@@ -122,7 +123,7 @@ test "a picture that's saved while the mirrors are going up is whole" {
   draw(tab, along_wall)
   tab.click("Make all crisp")
   tab.click("Make all glow")
-  expect mark_at(tab, on_badge).a == 0
+  expect color_on(tab, :marks, on_badge).a == 0
   early = saved(tab)
   settle()
   expect saved(tab) == early

@@ -1,9 +1,10 @@
 // The line shines while it's being drawn, as a visitor sees it.
 import test_tabs { BrowserTab, TestColor, css, wait }
+import ./canvases { Canvas, across, color_on, colors_on, is_chalked, is_dark, is_warning, shines }
 import ./plane { Point, point }
 import ./visitor {
-  along_wall, arrive, drag, is_chalked, is_dark, is_warning, mark_at, on_badge, on_stage, point_at,
-  saved, settle, shines, smile, smile_middle, stage, tally,
+  along_wall, arrive, drag, on_badge, on_stage, point_at, saved, settle, smile, smile_middle, stage,
+  tally,
 }
 
 with test_tabs
@@ -80,7 +81,8 @@ test "where there's no room for a mirror, the line stays chalk and isn't marked 
   tab = arrive_for("Glow")
   drag(tab, along_wall + [point(50, -400), point(50, -200)])
   expect List.filled_by(5, i => point(0, F64(i) - 493.0)).any(place => is_chalked(tab, place))
-  expect not is_warning(mark_at(tab, on_badge)) and tab.texts(css(".misfits")).join("") == ""
+  expect not is_warning(color_on(tab, :marks, on_badge))
+    and tab.texts(css(".misfits")).join("") == ""
   expect not is_chalked(tab, point(50, -300))
 }
 
@@ -129,23 +131,21 @@ fn arrive_at_hello() -> BrowserTab {
 }
 
 // The colors on one of the stage's canvases, down a line that slants across most of Hello.
-fn sample(tab: BrowserTab, canvas: Str) -> List<TestColor> {
-  width = tab.bounding_box(css(canvas)).width
-  List.filled_by(60, i => {
-    tab.color_at(css(canvas), width * (0.2 + F64(i) * 0.01), width * (0.4 + F64(i) * 0.005))
-  })
+fn sample(tab: BrowserTab, canvas: Canvas) -> List<TestColor> {
+  shares = List.filled_by(60, i => point(-0.3, -0.1) + point(0.01, 0.005) * F64(i))
+  colors_on(tab, canvas, shares.map(share => share * canvas.units_across))
 }
 
 test "a half-drawn stroke is in neither the address, a link nor a picture, and moves no mirror" {
   set_time_limit(2m)
   tab = arrive_at_hello()
   (address, picture, figures) = (tab.address(), saved(tab), counts(tab))
-  (light, fittings) = (sample(tab, "#light"), sample(tab, "#fittings"))
+  (light, fittings) = (sample(tab, :light), sample(tab, :fittings))
   expect light.any(color => color.r > 100) and fittings.any(color => color.a > 0)
 
   drag(tab, underline)
   expect shines(tab, on_hello_o) and shines(tab, point(0, 200))
-  expect sample(tab, "#light") == light and sample(tab, "#fittings") == fittings
+  expect sample(tab, :light) == light and sample(tab, :fittings) == fittings
   settle()
   expect counts(tab) == figures and figures[0] == "24" and tab.address() == address
   expect saved(tab, by_keyboard: true) == picture
@@ -168,7 +168,7 @@ type Mishap = escape | undo | interruption | too_many_arcs
 test "a stroke that's dropped leaves no trace, on the stage or in the next stroke" {
   set_time_limit(3m)
   (tab, mishap) = (arrive_at_hello(), Mishap.all[each(0..Mishap.all.size)])
-  canvases = ["#stones", "#fittings", "#light", "#marks"]
+  canvases: List<Canvas> = [:stones, :fittings, :light, :marks]
   (address, before) = (tab.address(), canvases.map(canvas => sample(tab, canvas)))
   if mishap == :interruption {
     (from, to) = (on_stage(tab, underline[0]), on_stage(tab, underline[1]))
@@ -214,7 +214,7 @@ test "a gesture gives the same drawing and light, whether or not it shone" {
     expect shines(tab, wavy[5]) != is_reduced
     tab.pointer_up()
     settle()
-    results.push((tab.address(), saved(tab), sample(tab, "#light")))
+    results.push((tab.address(), saved(tab), sample(tab, :light)))
   }
 
   expect results[0] == results[1]
@@ -222,20 +222,12 @@ test "a gesture gives the same drawing and light, whether or not it shone" {
 
 test "a line on a busy floor gets that floor's exposure" {
   tab = arrive_for("Crisp")
-  under = [point(-100, 470), point(100, 470)]
+  (under, over_it) = ([point(-100, 470), point(100, 470)], across(point(-50, 470), 5))
   drag(tab, under)
-  alone = trail_red(tab, point(-50, 470))
+  alone = colors_on(tab, :trail, over_it).sum(color => color.r)
   tab.press("escape")
   tab.pointer_up()
   tab.click("Spiral")
   drag(tab, under)
-  expect 0 < trail_red(tab, point(-50, 470)) < alone
-}
-
-// All the red in a half-drawn stroke's light, from 5 units above a place to 5 below.
-fn trail_red(tab: BrowserTab, place: Point) -> Int {
-  width = tab.bounding_box(css("#trail")).width
-  List
-    .filled_by(11, i => (place + point(500, F64(i) + 495.0)) * (width / 1000.0))
-    .sum(pixel => tab.color_at(css("#trail"), pixel.x, pixel.y).r)
+  expect 0 < colors_on(tab, :trail, over_it).sum(color => color.r) < alone
 }

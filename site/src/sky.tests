@@ -1,34 +1,35 @@
 import test_tabs { BrowserTab, css, wait }
+import ./canvases { brightness_at, color_on }
 import ./plane { point }
 import ./shapes { pieces_of }
 import ./stroke { Stroke }
 import ./visitor {
-  arrive, drag, draw, glow_at, mark_at, on_stage, stage, point_at, settle, smile, smile_middle,
-  tally,
+  arrive, drag, draw, on_stage, point_at, settle, smile, smile_middle, stage, tally,
 }
 
 with test_tabs
 
 fn hour(tab: BrowserTab) -> Text { tab.texts(css(".hour strong")).join("") }
 
-fn glow_along(tab: BrowserTab) -> List<Int> {
-  [smile[1], smile[4], smile[7]].map(place => glow_at(tab, place))
+fn brightness_along(tab: BrowserTab) -> List<Int> {
+  [smile[1], smile[4], smile[7]].map(place => brightness_at(tab, place))
 }
 
 test "dragging the sun melts the drawing, and dragging it back restores it exactly" {
   tab = arrive()
   draw(tab, smile)
-  at_noon = glow_along(tab)
-  expect at_noon.all(glow => glow > 220) and hour(tab) == "12:00"
+  at_noon = brightness_along(tab)
+  expect at_noon.all(red => red > 220) and hour(tab) == "12:00"
 
   draw(tab, [point(0, -556), point(278, -481.5)])
-  expect hour(tab) == "14:00" and glow_along(tab).all(glow => glow < 60)
-  expect mark_at(tab, point(278, -481.5)).r == 255 and mark_at(tab, point(0, -556)).a == 0
+  expect hour(tab) == "14:00" and brightness_along(tab).all(red => red < 60)
+  expect color_on(tab, :marks, point(278, -481.5)).r == 255
+    and color_on(tab, :marks, point(0, -556)).a == 0
   expect tally(tab) == ["1", "1"] and tab.is_visible("The mirrors were shaped for noon.")
 
   // This stops three minutes short of noon.
   draw(tab, [point(278, -481.5), point(7, -556)])
-  expect hour(tab) == "12:00" and glow_along(tab) == at_noon
+  expect hour(tab) == "12:00" and brightness_along(tab) == at_noon
 }
 
 test "a drag of the sun that strays over the floor draws nothing" {
@@ -62,7 +63,7 @@ test "a day passes through the afternoon and the morning, and ends at noon" {
   expect hour(tab).starts_with("8:") or hour(tab).starts_with("9:")
   wait(7s)
   expect hour(tab) == "12:00" and tab.is_visible("Let a day pass")
-  expect glow_at(tab, smile_middle) > 220
+  expect brightness_at(tab, smile_middle) > 220
 }
 
 test "the sun stays where it's stopped, or where it's put during a day" {
@@ -86,7 +87,7 @@ test "drawing, or choosing an example, brings the sun back so that the picture s
   drag(tab, smile)
   tab.pointer_up()
   settle()
-  expect hour(tab) == "12:00" and glow_at(tab, smile_middle) > 220
+  expect hour(tab) == "12:00" and brightness_at(tab, smile_middle) > 220
   tab.type("Time of day", "900")
   tab.click("Moon")
   settle()
@@ -107,7 +108,7 @@ test "the drawing melts while the sun is still moving" {
   tab = arrive()
   draw(tab, smile)
   drag(tab, [point(0, -556), point(278, -481.5)])
-  expect glow_along(tab).all(glow => glow < 60)
+  expect brightness_along(tab).all(red => red < 60)
 }
 
 test "sunbeams come in from where the sun is" {
@@ -116,7 +117,7 @@ test "sunbeams come in from where the sun is" {
   line = pieces_of([Stroke(point(0, 0))])[0].mirror.line
   left_end = line.min_by(corner => corner.x) else panic("a mirror has corners")
   beside = List.filled_by(30, i => left_end + point(-10, F64(i) - 20.0))
-  expect beside.all(place => mark_at(tab, place).a == 0)
+  expect beside.all(place => color_on(tab, :marks, place).a == 0)
   tab.type("Time of day", "540")
-  expect beside.any(place => mark_at(tab, place).a > 0)
+  expect beside.any(place => color_on(tab, :marks, place).a > 0)
 }

@@ -1,5 +1,5 @@
-// What a visitor does and sees, for the page tests. Places are in the vault's units.
-import test_tabs { BrowserTab, TestColor, css, open_tab, wait }
+// What a visitor does and reads, for the page tests. Places are in the vault's units.
+import test_tabs { BrowserTab, css, open_tab, wait }
 import ./plane { Point, point }
 
 pub const stage = ".stage"
@@ -49,59 +49,12 @@ pub const smile: List<Point> = List.filled_by(9, i => {
 
 pub const smile_middle = point(60, 100)
 
-// How red the light is at a place, from 0 to 255. A caustic is only a pixel wide, so this takes the
-// brightest of a few, from just above the place to just below it.
-pub fn glow_at(tab: BrowserTab, place: Point) -> Int {
-  pixel = (place / 1000.0 + 0.5) * tab.bounding_box(css("#light")).width
-  List.filled_by(9, i => tab.color_at(css("#light"), pixel.x, pixel.y + F64(i - 4) * 0.6).r).max()
-    else 0
-}
-
-// The light from 5 units above a place to 5 below, of the drawing and of a half-drawn stroke.
-fn lights_across(tab: BrowserTab, place: Point) -> List<TestColor> {
-  ["#light", "#trail"].filter(canvas => tab.count(css(canvas)) == 1).flat_map(canvas => {
-    width = tab.bounding_box(css(canvas)).width
-    List.filled_by(11, i => {
-      pixel = ((place + point(0, F64(i - 5))) / 1000.0 + 0.5) * width
-      tab.color_at(css(canvas), pixel.x, pixel.y)
-    })
-  })
-}
-
-// The light is bright gold, which can be all but white in the middle of a line.
-pub fn shines(tab: BrowserTab, place: Point) -> Bool {
-  lights_across(tab, place).any(color => color.r > 220 and color.r >= color.g > color.b)
-}
-
-pub fn is_dark(tab: BrowserTab, place: Point) -> Bool {
-  lights_across(tab, place).all(color => color.r == 0)
-}
-
-pub fn is_chalked(tab: BrowserTab, place: Point) -> Bool {
-  color = mark_at(tab, place)
-  color.a > 100 and color.b > color.r > 200
-}
-
-pub fn mark_at(tab: BrowserTab, place: Point) -> TestColor {
-  pixel = on_stage(tab, place)
-  tab.color_at(css("#marks"), pixel.x, pixel.y)
-}
-
-pub fn fitting_at(tab: BrowserTab, place: Point) -> TestColor {
-  pixel = on_stage(tab, place)
-  tab.color_at(css("#fittings"), pixel.x, pixel.y)
-}
-
 // The numbers of arcs and of mirrors.
 pub fn tally(tab: BrowserTab) -> List<Text> { tab.texts(css(".tally dd"))[..2].map(text => text) }
 
 // This stroke is one arc, with no room for its mirror. The badge that marks it covers `on_badge`.
 pub const along_wall: List<Point> = [point(-50, -488), point(0, -492), point(50, -488)]
 pub const on_badge = point(0, -484)
-
-pub fn is_warning(color: TestColor) -> Bool {
-  color == TestColor { r: 255, g: 107, b: 107, a: 255 }
-}
 
 // The bytes of the picture that the page saves. The keyboard leaves a stroke in hand.
 pub fn saved(tab: BrowserTab, by_keyboard: Bool = false) -> List<u8> {
