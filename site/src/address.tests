@@ -1,7 +1,10 @@
-import test_tabs { BrowserTab, css, wait }
+import test_tabs { css, wait }
 import ./canvases { brightness_at }
 import ./plane { point }
-import ./visitor { arrive, draw, settle, smile, smile_middle, stage, tally }
+import ./visitor {
+  arcs, arcs_and_mirrors, arcs_mirrors_and_rays, arrive, copied_address, draw, settle, smile,
+  smile_middle, stage,
+}
 
 with test_tabs
 
@@ -13,7 +16,9 @@ test "a drawing outlasts a reload, and so does an Undo" {
   before = brightness_at(tab, smile_middle)
   tab.reload()
   settle()
-  expect tally(tab) == ["1", "1"] and brightness_at(tab, smile_middle) > 220 and before > 200
+  expect arcs_and_mirrors(tab) == ["1", "1"]
+    and brightness_at(tab, smile_middle) > 220
+    and before > 200
   expect tab.is_disabled("Undo") and tab.count(css(".hint")) == 0
 }
 
@@ -24,18 +29,17 @@ test "a copied link shows a friend the same drawing" {
   draw(tab, smile)
   tab.click("Copy a link")
   expect tab.is_visible("Copied a link to this drawing.")
-  (_, fragment) = (tab.copied() else "").cut('#')
-  friend = arrive("/#{fragment else ""}")
-  expect friend.texts(css(".tally dd")) == tab.texts(css(".tally dd"))
+  friend = arrive(copied_address(tab))
+  expect arcs_mirrors_and_rays(friend) == arcs_mirrors_and_rays(tab)
   expect brightness_at(friend, smile_middle) == brightness_at(tab, smile_middle)
 }
 
 test "a link that's opened over a drawing can be undone" {
   tab = arrive("/#fkfk")
   tab.visit("/#fkfk-akak")
-  expect tally(tab) == ["2", "2"]
+  expect arcs_and_mirrors(tab) == ["2", "2"]
   tab.click("Undo")
-  expect tally(tab) == ["1", "1"] and tab.address() == "/#fkfk"
+  expect arcs_and_mirrors(tab) == ["1", "1"] and tab.address() == "/#fkfk"
 }
 
 test "a link that's opened brings the sun back, so that its drawing shows" {
@@ -52,12 +56,7 @@ test "a damaged link is explained, and the page still works" {
   draw(tab, [point(0, 0)])
   expect tab.attribute(css(stage), "aria-label") == "The vault’s floor, with 1 stroke on it"
   tab.visit("/#oops!")
-  expect tally(tab) == ["1", "1"] and tab.address() == "/#fkfk"
-}
-
-fn paste(tab: BrowserTab, link: Str) {
-  (_, fragment) = link.cut('#')
-  tab.visit("/#{fragment else ""}")
+  expect arcs_and_mirrors(tab) == ["1", "1"] and tab.address() == "/#fkfk"
 }
 
 test "a link to the opening swan shows it in a tab that's been drawn in, and can be undone" {
@@ -65,25 +64,25 @@ test "a link to the opening swan shows it in a tab that's been drawn in, and can
   tab.click("Copy a link")
   draw(tab, [point(-200, 0), point(200, 0)])
   drawn = tab.address()
-  expect tally(tab)[0] == "4"
-  paste(tab, tab.copied() else panic("nothing was copied"))
-  expect tally(tab)[0] == "29"
+  expect arcs(tab) == "4"
+  tab.visit(copied_address(tab))
+  expect arcs(tab) == "29"
   tab.click("Undo")
-  expect tally(tab)[0] == "4" and tab.address() == drawn
+  expect arcs(tab) == "4" and tab.address() == drawn
 }
 
 test "Back to the opening page shows the swan, but Clear leaves the floor empty" {
   tab = arrive()
   tab.visit("/#fkfk")
-  expect tally(tab)[0] == "1"
+  expect arcs(tab) == "1"
   tab.back()
-  expect tally(tab)[0] == "29"
+  expect arcs(tab) == "29"
   tab.forward()
-  expect tally(tab)[0] == "1"
+  expect arcs(tab) == "1"
   tab.click("Clear")
-  expect tally(tab)[0] == "0"
+  expect arcs(tab) == "0"
   wait(5s)
-  expect tally(tab)[0] == "0"
+  expect arcs(tab) == "0"
 }
 
 test "a swan that's come back to is at noon, and makes way for a stroke as it did at first" {
@@ -93,5 +92,5 @@ test "a swan that's come back to is at noon, and makes way for a stroke as it di
   settle()
   expect tab.value("Time of day") == "720" and tab.is_visible("Draw on the floor to begin your own")
   draw(tab, smile)
-  expect tally(tab) == ["1", "1"]
+  expect arcs_and_mirrors(tab) == ["1", "1"]
 }

@@ -2,8 +2,8 @@ import test_tabs { css, wait }
 import ./canvases { brightness_at, color_on, is_dark, shines }
 import ./plane { Point, point }
 import ./visitor {
-  along_wall, arrive, drag, draw, on_badge, on_stage, point_at, settle, smile, smile_middle, stage,
-  tally,
+  along_wall, arcs_and_mirrors, arcs_mirrors_and_rays, arrive, drag, draw, let_go, move_through,
+  on_badge, on_stage, press_at, settle, smile, smile_middle, stage,
 }
 
 with test_tabs
@@ -18,7 +18,8 @@ test "the page opens on a lit swan, which makes way for the first stroke" {
   draw(tab, smile)
   expect brightness_at(tab, swan_belly) < 40 and brightness_at(tab, smile_middle) > 220
   expect brightness_at(tab, smile_middle - point(0, 30)) == 0
-  expect tally(tab) == ["1", "1"] and not tab.is_visible("Draw on the floor to begin your own")
+  expect arcs_and_mirrors(tab) == ["1", "1"]
+    and not tab.is_visible("Draw on the floor to begin your own")
 }
 
 test "for a visitor who wants less motion, a stroke is only chalk until it's finished" {
@@ -27,7 +28,7 @@ test "for a visitor who wants less motion, a stroke is only chalk until it's fin
   drag(tab, smile)
   settle()
   expect color_on(tab, :marks, smile_middle).a > 100 and is_dark(tab, smile_middle)
-  tab.pointer_up()
+  let_go(tab)
   settle()
   expect color_on(tab, :marks, smile_middle).a < 40 and brightness_at(tab, smile_middle) > 220
 }
@@ -35,9 +36,9 @@ test "for a visitor who wants less motion, a stroke is only chalk until it's fin
 test "an S gets a mirror for each bend, and a tap gets one more" {
   tab = arrive()
   draw(tab, List.filled_by(21, i => point(F64(i) * 13.0, 12.0 * (F64(i) * 0.314).sin())))
-  expect tally(tab) == ["2", "2"]
+  expect arcs_and_mirrors(tab) == ["2", "2"]
   draw(tab, [point(-100, -100)])
-  expect tally(tab) == ["3", "3"] and brightness_at(tab, point(-100, -100)) > 220
+  expect arcs_and_mirrors(tab) == ["3", "3"] and brightness_at(tab, point(-100, -100)) > 220
 }
 
 // A dot turns through 73.7°, so its mirror has 120 + 463 facets.
@@ -45,19 +46,20 @@ test "the rays are counted" {
   tab = arrive()
   draw(tab, [point(0, 0)])
   draw(tab, [point(90, 0)])
-  expect tab.texts(css(".tally dd")) == ["2", "2", "1,166"]
+  expect arcs_mirrors_and_rays(tab) == ["2", "2", "1,166"]
 }
 
 test "an arc whose mirror can't fit is marked, and stays dark" {
   tab = arrive()
   draw(tab, along_wall)
-  expect tab.texts(css(".tally dd")) == ["1", "0", "0"]
+  expect arcs_mirrors_and_rays(tab) == ["1", "0", "0"]
   expect tab.has_text(css(".misfits"), "for 1 marked arc won’t fit")
   mark = color_on(tab, :marks, on_badge)
   expect mark.r > 240 and mark.g < 130 and brightness_at(tab, point(0, -490)) == 0
 
   draw(tab, smile)
-  expect tally(tab) == ["2", "1"] and tab.has_text(css(".misfits"), "for 1 marked arc won’t fit")
+  expect arcs_and_mirrors(tab) == ["2", "1"]
+    and tab.has_text(css(".misfits"), "for 1 marked arc won’t fit")
 }
 
 test "a stroke that leaves the vault slides along the wall" {
@@ -71,8 +73,8 @@ test "Escape drops the stroke that's being drawn" {
   tab = arrive()
   drag(tab, smile)
   tab.press("escape")
-  tab.pointer_up()
-  expect tally(tab) == ["0", "0"] and tab.has_text(css(".hint"), "Draw a curve here")
+  let_go(tab)
+  expect arcs_and_mirrors(tab) == ["0", "0"] and tab.has_text(css(".hint"), "Draw a curve here")
 }
 
 test "a right click, or a press below the vault, draws nothing" {
@@ -84,41 +86,37 @@ test "a right click, or a press below the vault, draws nothing" {
 
 test "a second finger doesn't spoil a stroke, and an interrupted one is dropped" {
   tab = arrive()
-  (from, to, other) =
-    (on_stage(tab, point(0, 0)), on_stage(tab, point(100, 0)), on_stage(tab, point(0, 300)))
-  tab.finger_down(css(stage), from.x, from.y)
-  tab.finger_down(css(stage), other.x, other.y, finger: 2)
-  tab.finger_move(css(stage), other.x + 50.0, other.y, finger: 2)
-  tab.finger_up(finger: 2)
-  expect tally(tab) == ["0", "0"]
-  tab.finger_move(css(stage), to.x, to.y)
-  tab.finger_up()
-  expect tally(tab) == ["1", "1"]
+  press_at(tab, point(0, 0), :finger)
+  drag(tab, [point(0, 300), point(75, 300)], :second_finger)
+  let_go(tab, :second_finger)
+  expect arcs_and_mirrors(tab) == ["0", "0"]
+  move_through(tab, [point(100, 0)], :finger)
+  let_go(tab, :finger)
+  expect arcs_and_mirrors(tab) == ["1", "1"]
 
-  tab.finger_down(css(stage), other.x, other.y)
-  tab.finger_move(css(stage), to.x, to.y)
+  drag(tab, [point(0, 300), point(100, 0)], :finger)
   tab.cancel_touch()
-  expect tally(tab) == ["1", "1"] and color_on(tab, :marks, point(100, 0)).a < 100
+  expect arcs_and_mirrors(tab) == ["1", "1"] and color_on(tab, :marks, point(100, 0)).a < 100
 }
 
 test "Undo and Redo step through the strokes, and back to the swan" {
   tab = arrive()
-  swan = tally(tab)
+  swan = arcs_and_mirrors(tab)
   expect tab.is_disabled("Undo") and tab.is_disabled("Redo")
   draw(tab, smile)
   draw(tab, [point(0, -200)])
   tab.click("Undo")
   settle()
-  expect tally(tab) == ["1", "1"] and brightness_at(tab, point(0, -200)) < 60
+  expect arcs_and_mirrors(tab) == ["1", "1"] and brightness_at(tab, point(0, -200)) < 60
   tab.press("ctrl+z")
-  expect tally(tab) == ["0", "0"]
+  expect arcs_and_mirrors(tab) == ["0", "0"]
   tab.press("ctrl+z")
-  expect tally(tab) == swan and tab.is_disabled("Undo")
+  expect arcs_and_mirrors(tab) == swan and tab.is_disabled("Undo")
 
   tab.press("ctrl+shift+z")
   tab.click("Redo")
   settle()
-  expect tally(tab) == ["1", "1"] and brightness_at(tab, smile_middle) > 220
+  expect arcs_and_mirrors(tab) == ["1", "1"] and brightness_at(tab, smile_middle) > 220
   draw(tab, [point(0, 300)])
   expect tab.is_disabled("Redo")
 }
@@ -128,8 +126,8 @@ test "Undo in the middle of a stroke drops only that stroke" {
   draw(tab, [point(0, -200)])
   drag(tab, smile)
   tab.press("ctrl+z")
-  tab.pointer_up()
-  expect tally(tab) == ["1", "1"]
+  let_go(tab)
+  expect arcs_and_mirrors(tab) == ["1", "1"]
 }
 
 test "Clear leaves no light at all, and can be undone" {
@@ -160,16 +158,16 @@ test "a stroke that needs too many mirrors is refused, and the page says why" {
     tab,
     List.filled_by(60, i => point(if i % 2 == 0 { -300 } else { 300 }, F64(i) * 8.0 - 240.0)),
   )
-  tab.pointer_up()
+  let_go(tab)
   expect tab.is_visible("That stroke would take the vault past its 200 mirrors.")
-  expect tally(tab) == ["1", "1"]
+  expect arcs_and_mirrors(tab) == ["1", "1"]
 }
 
 test "earlier light stays on when a stroke ends" {
   tab = arrive()
   draw(tab, smile)
   drag(tab, [point(-300, -200), point(300, -200)])
-  tab.pointer_up()
+  let_go(tab)
   expect brightness_at(tab, smile_middle) > 200 and brightness_at(tab, point(250, -202)) > 200
 }
 
@@ -206,20 +204,19 @@ test "a stroke that's asked for a menu goes on, and ends with its button's relea
   tab = arrive()
   drag(tab, smile)
   tab.fire_event(css(stage), "contextmenu")
-  expect shines(tab, smile_middle) and tally(tab) == ["0", "0"]
-  tab.pointer_up()
-  expect tally(tab) == ["1", "1"]
+  expect shines(tab, smile_middle) and arcs_and_mirrors(tab) == ["0", "0"]
+  let_go(tab)
+  expect arcs_and_mirrors(tab) == ["1", "1"]
 }
 
 // A phone asks for a menu when a finger has been still for half a second.
 test "a finger that rests before it moves still draws its stroke" {
   tab = arrive()
-  (from, to) = (on_stage(tab, point(0, 0)), on_stage(tab, point(100, 0)))
-  tab.finger_down(css(stage), from.x, from.y)
+  press_at(tab, point(0, 0), :finger)
   tab.fire_event(css(stage), "contextmenu")
-  tab.finger_move(css(stage), to.x, to.y)
-  tab.finger_up()
-  expect tally(tab) == ["1", "1"]
+  move_through(tab, [point(100, 0)], :finger)
+  let_go(tab, :finger)
+  expect arcs_and_mirrors(tab) == ["1", "1"]
 }
 
 test "nothing that a visitor does at random breaks the page" {
@@ -232,7 +229,7 @@ test "nothing that a visitor does at random breaks the page" {
 test "the light lies exactly over the floor that's drawn on" {
   tab = arrive()
   (whole, floor) = (tab.bounding_box(css(stage)), tab.bounding_box(css("#light")))
-  corner = on_stage(tab, point(-500, -500))
+  corner = on_stage(tab, [point(-500, -500)])[0]
   expect floor.x.is_near(whole.x + corner.x, 0.1) and floor.y.is_near(whole.y + corner.y, 0.1)
   expect floor.width.is_near(whole.width - 2.0 * corner.x, 0.1) and floor.height == floor.width
 }
@@ -242,8 +239,8 @@ test "the page says when a stroke can get no longer, and still lights it" {
   tab = arrive()
   drag(tab, List.filled_by(599, i => plane.rotated(point(150.0 + F64(i) * 0.1, 0), F64(i) * 0.06)))
   expect tab.count(css(".hint")) == 0
-  point_at(tab, plane.rotated(point(210, 0), 36.0))
+  move_through(tab, [plane.rotated(point(210, 0), 36.0)])
   expect tab.is_visible("That’s as long as one stroke can be")
-  tab.pointer_up()
-  expect tally(tab)[1] != "0" and tab.count(css(".hint")) == 0
+  let_go(tab)
+  expect arcs_and_mirrors(tab)[1] != "0" and tab.count(css(".hint")) == 0
 }

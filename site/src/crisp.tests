@@ -4,7 +4,9 @@ import ./canvases { brightness_at }
 import ./link
 import ./plane { Point, point }
 import ./stroke { Kind }
-import ./visitor { arrive, drag, draw, saved, settle, tally }
+import ./visitor {
+  arcs_and_mirrors, arrive, copied_address, drag, draw, fragment_of, let_go, saved, settle,
+}
 
 with test_tabs
 
@@ -12,8 +14,8 @@ const level: List<Point> = [point(-200, 0), point(200, 0)]
 
 // The kinds of the strokes that the address holds.
 fn kinds(tab: BrowserTab) -> List<Kind> {
-  (_, code) = tab.address().cut('#')
-  (link.decode(code else "") else panic("the address is damaged")).strokes.map(drawn => drawn.kind)
+  whole = link.decode(fragment_of(tab.address())) else panic("the address is damaged")
+  whole.strokes.map(drawn => drawn.kind)
 }
 
 fn choice(tab: BrowserTab) -> List<Text> { tab.texts(css(".kinds [aria-pressed=true]")) }
@@ -28,15 +30,15 @@ test "the choice starts on Glow, and sets the kind of the next stroke alone" {
   tab = arrive()
   expect choice(tab) == ["Glow"]
   draw(tab, [point(0, 450)])
-  expect tally(tab) == ["1", "0"]
+  expect arcs_and_mirrors(tab) == ["1", "0"]
   tab.click("Crisp")
-  expect choice(tab) == ["Crisp"] and tally(tab) == ["1", "0"] and kinds(tab) == [:glow]
+  expect choice(tab) == ["Crisp"] and arcs_and_mirrors(tab) == ["1", "0"] and kinds(tab) == [:glow]
   draw(tab, [point(0, 450)])
-  expect tally(tab) == ["2", "1"] and brightness_at(tab, point(1, 450)) > 220
+  expect arcs_and_mirrors(tab) == ["2", "1"] and brightness_at(tab, point(1, 450)) > 220
 
   drag(tab, level)
   tab.press_in("Glow", "enter")
-  tab.pointer_up()
+  let_go(tab)
   draw(tab, [point(0, -200)])
   expect kinds(tab) == [:glow, :crisp, :crisp, :glow]
 }
@@ -45,11 +47,11 @@ test "a crisp line melts, and its picture is the same to the byte when the sun r
   set_time_limit(2m)
   tab = arrive()
   draw(tab, level)
-  glowing = tally(tab)
+  glowing = arcs_and_mirrors(tab)
   tab.click("Clear")
   tab.click("Crisp")
   draw(tab, level)
-  expect tally(tab) == glowing and glowing == ["4", "4"]
+  expect arcs_and_mirrors(tab) == glowing and glowing == ["4", "4"]
   at_noon = saved(tab)
   tab.type("Time of day", "900")
   expect saved(tab) != at_noon
@@ -75,9 +77,8 @@ test "a link opens a mixed drawing, and making it all crisp is one step" {
   tab = arrive()
   draw_mixed(tab)
   tab.click("Copy a link")
-  (_, fragment) = (tab.copied() else "").cut('#')
   mixed = saved(tab)
-  friend = arrive("/#{fragment else ""}")
+  friend = arrive(copied_address(tab))
   expect kinds(friend) == [:glow, :crisp] and saved(friend) == mixed
 
   friend.click("Make all crisp")

@@ -4,7 +4,7 @@ import ./examples { Example }
 import ./plane { point }
 import ./tracery
 import ./tracing { traced_example }
-import ./visitor { arrive, drag, draw, settle, smile, smile_middle, tally }
+import ./visitor { arcs_and_mirrors, arrive, drag, draw, settle, smile, smile_middle }
 
 with test_tabs
 
@@ -57,7 +57,7 @@ test "the stage and its draft show the traced light of a crisp drawing too" {
   tab = arrive()
   tab.click("Hello")
   settle()
-  expect tally(tab)[0] == tally(tab)[1] and tab.texts(css(".misfits")).join("") == ""
+  expect arcs_and_mirrors(tab) == ["24", "24"] and tab.texts(css(".misfits")).join("") == ""
   expect_light(tab, traced_example(:hello, 720))
   tab.type("Time of day", "750")
   settle()

@@ -1,6 +1,6 @@
 import test_tabs { BrowserTab, css, wait }
 import ./plane { Point, point }
-import ./visitor { arrive, on_stage, point_at, stage, tally }
+import ./visitor { Pointer, arcs_and_mirrors, arrive, drag, let_go, move_through, press_at, stage }
 
 with test_tabs
 
@@ -13,9 +13,8 @@ fn distract(tab: BrowserTab, distraction: Distraction) {
     :pause => wait(2s)
     :menu => tab.fire_event(css(stage), "contextmenu")
     :other_finger => {
-      pixel = on_stage(tab, point(0, 300))
-      tab.finger_down(css(stage), pixel.x, pixel.y, finger: 2)
-      tab.finger_up(finger: 2)
+      press_at(tab, point(0, 300), :second_finger)
+      let_go(tab, :second_finger)
     }
     :other_key => tab.press("shift+a")
     :focus_move => tab.press("tab")
@@ -27,39 +26,28 @@ fn distract(tab: BrowserTab, distraction: Distraction) {
 fn drag_despite(
   tab: BrowserTab,
   places: [Point],
-  by_finger: Bool,
+  pointer: Pointer,
   distraction: Distraction,
   moment: Int,
 ) {
-  for i, place in places {
-    pixel = on_stage(tab, place)
-    if by_finger and i == 0 {
-      tab.finger_down(css(stage), pixel.x, pixel.y)
-    } else if by_finger {
-      tab.finger_move(css(stage), pixel.x, pixel.y)
-    } else {
-      point_at(tab, place)
-      if i == 0 { tab.pointer_down() }
-    }
-
-    if i == moment { distract(tab, distraction) }
-  }
-
-  if by_finger { tab.finger_up() } else { tab.pointer_up() }
+  drag(tab, places[..=moment], pointer)
+  distract(tab, distraction)
+  move_through(tab, places[moment + 1..], pointer)
+  let_go(tab, pointer)
 }
 
 test "a stroke comes out the same, whatever else happens while it's drawn" {
   set_time_limit(2m)
-  (tab, by_finger) = (arrive(), each(true, false))
+  (tab, pointer) = (arrive(), each(Pointer.mouse, Pointer.finger))
   corner: List<Point> = [point(0, 0), point(96, 0), point(96, 96)]
-  drag_despite(tab, corner, by_finger, :nothing, 0)
+  drag_despite(tab, corner, pointer, :nothing, 0)
   undisturbed = tab.address()
-  expect tally(tab) == ["2", "2"]
+  expect arcs_and_mirrors(tab) == ["2", "2"]
 
   for distraction in Distraction.all {
     for moment in 0..corner.size {
       tab.press("ctrl+z")
-      drag_despite(tab, corner, by_finger, distraction, moment)
+      drag_despite(tab, corner, pointer, distraction, moment)
       expect (distraction, tab.address()) == (distraction, undisturbed)
     }
   }
@@ -67,10 +55,10 @@ test "a stroke comes out the same, whatever else happens while it's drawn" {
 
 test "the sun follows the pointer that holds it, whatever else happens" {
   set_time_limit(2m)
-  (tab, by_finger) = (arrive("/#fkfk"), each(true, false))
+  (tab, pointer) = (arrive("/#fkfk"), each(Pointer.mouse, Pointer.finger))
   for distraction in Distraction.all {
     tab.type("Time of day", "720")
-    drag_despite(tab, [point(0, -556), point(393, -393)], by_finger, distraction, 0)
+    drag_despite(tab, [point(0, -556), point(393, -393)], pointer, distraction, 0)
     expect (distraction, tab.value("Time of day")) == (distraction, "900")
   }
 }

@@ -3,7 +3,7 @@ import ./canvases { brightness_at, color_on }
 import ./plane { point }
 import ./shapes { pieces_of }
 import ./stroke { Stroke }
-import ./visitor { along_wall, arrive, draw, point_at, smile, smile_middle }
+import ./visitor { along_wall, arrive, draw, move_through, smile, smile_middle }
 
 with test_tabs
 
@@ -26,7 +26,7 @@ test "pointing at an arc follows its ray, which misses once the sun moves" {
   expect story(tab).starts_with("Arc 1 ")
 
   // The smile is drawn from left to right along the bottom of a circle, so it bends left.
-  point_at(tab, smile_middle)
+  move_through(tab, [smile_middle])
   expect story(tab)
     .starts_with("Arc 2 bends left. This ray comes in at 45.0° to the normal, leaves at 45.0°")
   expect story(tab).ends_with("grazes the arc.") and tab.value("Ray to follow") == "22"

@@ -3,7 +3,9 @@ import ./canvases { color_on, is_warning }
 import ./plane { point }
 import ./stroke { Stroke }
 import ./tracery
-import ./visitor { along_wall, arrive, draw, on_badge, settle, smile, smile_middle, tally }
+import ./visitor {
+  along_wall, arcs_and_mirrors, arrive, draw, on_badge, settle, smile, smile_middle,
+}
 
 with test_tabs
 
@@ -43,7 +45,8 @@ test "every arc that has no room is dashed and counted" {
   tab = arrive()
   strokes = [along_wall, along_wall.map(place => plane.rotated(place, 0.3))]
   for places in strokes { draw(tab, places) }
-  expect tally(tab) == ["2", "0"] and tab.has_text(css(".misfits"), "for 2 marked arcs won’t fit")
+  expect arcs_and_mirrors(tab) == ["2", "0"]
+    and tab.has_text(css(".misfits"), "for 2 marked arcs won’t fit")
   for places in strokes {
     // The dashes are thin, so few pixels are wholly red. These points stop short of the badge.
     colors = tracery.arcs_of(Stroke.through(places))[0]

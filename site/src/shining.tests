@@ -3,8 +3,8 @@ import test_tabs { BrowserTab, TestColor, css, wait }
 import ./canvases { Canvas, across, color_on, colors_on, is_chalked, is_dark, is_warning, shines }
 import ./plane { Point, point }
 import ./visitor {
-  along_wall, arrive, drag, on_badge, on_stage, point_at, saved, settle, smile, smile_middle, stage,
-  tally,
+  Pointer, along_wall, arcs_and_mirrors, arcs_mirrors_and_rays, arrive, drag, let_go, move_through,
+  on_badge, saved, settle, smile, smile_middle,
 }
 
 with test_tabs
@@ -24,8 +24,6 @@ fn arrive_for(kind: Str) -> BrowserTab {
   tab
 }
 
-fn counts(tab: BrowserTab) -> List<Text> { tab.texts(css(".tally dd")) }
-
 test "a line shines behind a hand that rests, and isn't counted yet" {
   tab = arrive_for("Crisp")
   drag(tab, half_level)
@@ -33,7 +31,7 @@ test "a line shines behind a hand that rests, and isn't counted yet" {
     wait(pause)
     expect on_half_level.all(place => shines(tab, place) and not is_chalked(tab, place))
     expect is_dark(tab, point(180, 0)) and is_chalked(tab, point(100, 0))
-    expect counts(tab) == ["0", "0", "0"]
+    expect arcs_mirrors_and_rays(tab) == ["0", "0", "0"]
   }
 }
 
@@ -44,7 +42,7 @@ test "the light is never more than 40 units behind a slow hand, whose tip is cha
   expect is_dark(tab, point(-95, 0)) and is_chalked(tab, point(-90, 0))
   for x in 0..15 {
     tip = point(F64(x) * 13.0 - 60.0, 0)
-    point_at(tab, tip)
+    move_through(tab, [tip])
     expect shines(tab, tip - point(38, 0)) and is_chalked(tab, tip)
   }
 }
@@ -53,15 +51,9 @@ test "half a circle shines, under a mouse or under a finger on a phone" {
   set_time_limit(2m)
   tab = arrive_for("Glow")
   half = List.filled_by(31, i => plane.rotated(point(150, 0), (F64(i) * 6.0).to_radians()))
-  if each(false, true) {
-    tab.resize(390, 800)
-    pixels = half.map(place => on_stage(tab, place))
-    tab.finger_down(css(stage), pixels[0].x, pixels[0].y)
-    for pixel in pixels[1..] { tab.finger_move(css(stage), pixel.x, pixel.y) }
-  } else {
-    drag(tab, half)
-  }
-
+  pointer = each(Pointer.mouse, Pointer.finger)
+  if pointer == :finger { tab.resize(390, 800) }
+  drag(tab, half, pointer)
   expect [point(106, 106), point(0, 150), point(-106, 106)].all(place => shines(tab, place))
   expect is_dark(tab, point(0, 0))
   expect tab.bounding_box(css("#trail")) == tab.bounding_box(css("#light"))
@@ -73,7 +65,7 @@ test "with reduced motion, the line is chalk and nothing shines until the hand l
   drag(tab, half_level)
   wait(5s)
   expect on_half_level.all(place => is_chalked(tab, place) and is_dark(tab, place))
-  tab.pointer_up()
+  let_go(tab)
   expect on_half_level.all(place => shines(tab, place) and not is_chalked(tab, place))
 }
 
@@ -93,7 +85,7 @@ test "while the sun is away the line is chalk, and its light comes into focus at
   expect is_chalked(tab, smile_middle) and not shines(tab, smile_middle)
   settle()
   expect shines(tab, smile_middle) and not is_chalked(tab, smile_middle)
-  expect tally(tab) == ["0", "0"]
+  expect arcs_and_mirrors(tab) == ["0", "0"]
 }
 
 test "a line shines in every frame as it settles, into just the drawing that its link gives" {
@@ -102,14 +94,16 @@ test "a line shines in every frame as it settles, into just the drawing that its
   drag(tab, half_level + [point(200, 0)])
   tab.set_frame_rate(60)
   expect shines(tab, point(-150, 0))
-  tab.pointer_up()
+  let_go(tab)
   for _ in 0..15 {
     expect [point(-150, 0), point(150, 0)].all(at => shines(tab, at) and not is_chalked(tab, at))
     wait(16ms)
   }
 
   settle()
-  expect shines(tab, point(-150, 0)) and tally(tab) == ["4", "4"] and tab.count(css("#trail")) == 0
+  expect shines(tab, point(-150, 0))
+    and arcs_and_mirrors(tab) == ["4", "4"]
+    and tab.count(css("#trail")) == 0
   expect saved(tab) == saved(arrive(tab.address()))
 }
 
@@ -118,7 +112,7 @@ test "a stroke that ends while an example is going up doesn't go dark to wait fo
   tab.click("Hello")
   drag(tab, underline)
   expect shines(tab, point(0, 200)) and is_dark(tab, on_hello_o)
-  tab.pointer_up()
+  let_go(tab)
   expect shines(tab, point(0, 200)) and shines(tab, on_hello_o)
 }
 
@@ -139,7 +133,7 @@ fn sample(tab: BrowserTab, canvas: Canvas) -> List<TestColor> {
 test "a half-drawn stroke is in neither the address, a link nor a picture, and moves no mirror" {
   set_time_limit(2m)
   tab = arrive_at_hello()
-  (address, picture, figures) = (tab.address(), saved(tab), counts(tab))
+  (address, picture, figures) = (tab.address(), saved(tab), arcs_mirrors_and_rays(tab))
   (light, fittings) = (sample(tab, :light), sample(tab, :fittings))
   expect light.any(color => color.r > 100) and fittings.any(color => color.a > 0)
 
@@ -147,7 +141,7 @@ test "a half-drawn stroke is in neither the address, a link nor a picture, and m
   expect shines(tab, on_hello_o) and shines(tab, point(0, 200))
   expect sample(tab, :light) == light and sample(tab, :fittings) == fittings
   settle()
-  expect counts(tab) == figures and figures[0] == "24" and tab.address() == address
+  expect arcs_mirrors_and_rays(tab) == figures and figures[0] == "24" and tab.address() == address
   expect saved(tab, by_keyboard: true) == picture
   tab.press_in("Copy a link", "enter")
   expect (tab.copied() else "").ends_with(address) and shines(tab, point(0, 200))
@@ -170,30 +164,21 @@ test "a stroke that's dropped leaves no trace, on the stage or in the next strok
   (tab, mishap) = (arrive_at_hello(), Mishap.all[each(0..Mishap.all.size)])
   canvases: List<Canvas> = [:stones, :fittings, :light, :marks]
   (address, before) = (tab.address(), canvases.map(canvas => sample(tab, canvas)))
-  if mishap == :interruption {
-    (from, to) = (on_stage(tab, underline[0]), on_stage(tab, underline[1]))
-    tab.finger_down(css(stage), from.x, from.y)
-    tab.finger_move(css(stage), to.x, to.y)
-  } else {
-    drag(tab, underline)
-  }
-
+  drag(tab, underline, if mishap == :interruption { :finger } else { :mouse })
   expect shines(tab, point(0, 200))
   match mishap {
     :escape => tab.press("escape")
     :undo => tab.press("ctrl+z")
     :interruption => tab.cancel_touch()
     :too_many_arcs => {
-      for i in 0..50 {
-        point_at(tab, point(if i % 2 == 0 { -300 } else { 300 }, F64(i) * -4.0))
-      }
-
-      tab.pointer_up()
+      zigzag = List.filled_by(50, i => point(if i % 2 == 0 { -300 } else { 300 }, F64(i) * -4.0))
+      move_through(tab, zigzag)
+      let_go(tab)
     }
   }
 
   expect is_dark(tab, point(0, 200)) and not is_chalked(tab, underline[1])
-  if mishap is :escape | :undo { tab.pointer_up() }
+  if mishap is :escape | :undo { let_go(tab) }
   settle()
   expect tab.count(css(".stage canvas")) == canvases.size and tab.address() == address
   expect canvases.map(canvas => sample(tab, canvas)) == before
@@ -212,7 +197,7 @@ test "a gesture gives the same drawing and light, whether or not it shone" {
     tab.set_reduced_motion(is_reduced)
     drag(tab, wavy)
     expect shines(tab, wavy[5]) != is_reduced
-    tab.pointer_up()
+    let_go(tab)
     settle()
     results.push((tab.address(), saved(tab), sample(tab, :light)))
   }
@@ -226,7 +211,7 @@ test "a line on a busy floor gets that floor's exposure" {
   drag(tab, under)
   alone = colors_on(tab, :trail, over_it).sum(color => color.r)
   tab.press("escape")
-  tab.pointer_up()
+  let_go(tab)
   tab.click("Spiral")
   drag(tab, under)
   expect 0 < colors_on(tab, :trail, over_it).sum(color => color.r) < alone

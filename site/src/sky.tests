@@ -4,7 +4,7 @@ import ./plane { point }
 import ./shapes { pieces_of }
 import ./stroke { Stroke }
 import ./visitor {
-  arrive, drag, draw, on_stage, point_at, settle, smile, smile_middle, stage, tally,
+  arcs_and_mirrors, arrive, drag, draw, let_go, move_through, settle, smile, smile_middle,
 }
 
 with test_tabs
@@ -25,7 +25,7 @@ test "dragging the sun melts the drawing, and dragging it back restores it exact
   expect hour(tab) == "14:00" and brightness_along(tab).all(red => red < 60)
   expect color_on(tab, :marks, point(278, -481.5)).r == 255
     and color_on(tab, :marks, point(0, -556)).a == 0
-  expect tally(tab) == ["1", "1"] and tab.is_visible("The mirrors were shaped for noon.")
+  expect arcs_and_mirrors(tab) == ["1", "1"] and tab.is_visible("The mirrors were shaped for noon.")
 
   // This stops three minutes short of noon.
   draw(tab, [point(278, -481.5), point(7, -556)])
@@ -34,10 +34,10 @@ test "dragging the sun melts the drawing, and dragging it back restores it exact
 
 test "a drag of the sun that strays over the floor draws nothing" {
   tab = arrive()
-  swan = tally(tab)
+  swan = arcs_and_mirrors(tab)
   draw(tab, [point(0, -556), point(-100, -100)])
-  expect hour(tab) == "9:00" and tally(tab) == swan
-  point_at(tab, point(556, 0))
+  expect hour(tab) == "9:00" and arcs_and_mirrors(tab) == swan
+  move_through(tab, [point(556, 0)])
   expect hour(tab) == "9:00"
 }
 
@@ -85,7 +85,7 @@ test "drawing, or choosing an example, brings the sun back so that the picture s
   tab = arrive()
   tab.type("Time of day", "900")
   drag(tab, smile)
-  tab.pointer_up()
+  let_go(tab)
   settle()
   expect hour(tab) == "12:00" and brightness_at(tab, smile_middle) > 220
   tab.type("Time of day", "900")
@@ -97,10 +97,8 @@ test "drawing, or choosing an example, brings the sun back so that the picture s
 test "a finger that lands just under the sun moves it, and doesn't draw" {
   tab = arrive()
   tab.resize(390, 800)
-  (from, to) = (on_stage(tab, point(0, -480)), on_stage(tab, point(350, -350)))
-  tab.finger_down(css(stage), from.x, from.y)
-  tab.finger_move(css(stage), to.x, to.y)
-  tab.finger_up()
+  drag(tab, [point(0, -480), point(350, -350)], :finger)
+  let_go(tab, :finger)
   expect hour(tab) == "15:00" and tab.is_visible("Draw on the floor to begin your own")
 }
 

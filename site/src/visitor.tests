@@ -15,30 +15,51 @@ pub fn arrive(address: Str = "/") -> BrowserTab {
 // Waits until the mirrors are built and the picture is sharp.
 pub fn settle() { wait(4s) }
 
-// The pixels from the stage's top left corner to a place.
-pub fn on_stage(tab: BrowserTab, place: Point) -> Point {
-  (place / 1170.0 + 0.5) * tab.bounding_box(css(stage)).width
+// The pixels from the stage's top left corner to each place.
+pub fn on_stage(tab: BrowserTab, places: [Point]) -> List<Point> {
+  width = tab.bounding_box(css(stage)).width
+  places.map(place => (place / 1170.0 + 0.5) * width)
 }
 
-pub fn point_at(tab: BrowserTab, place: Point) {
-  pixel = on_stage(tab, place)
-  tab.point_at(css(stage), pixel.x, pixel.y)
+pub type Pointer = mouse | finger | second_finger
+
+fn finger_number(pointer: Pointer) -> Int {
+  if pointer == :second_finger { 2 } else { 1 }
 }
 
-// Leaves the button down.
-pub fn drag(tab: BrowserTab, places: [Point]) {
-  point_at(tab, places[0])
-  tab.pointer_down()
-  middle = on_stage(tab, point(0, 0))
-  for place in places[1..] {
-    pixel = middle + place * (middle.x / 585.0)
+pub fn press_at(tab: BrowserTab, place: Point, pointer: Pointer = :mouse) {
+  pixel = on_stage(tab, [place])[0]
+  if pointer == :mouse {
     tab.point_at(css(stage), pixel.x, pixel.y)
+    tab.pointer_down()
+  } else {
+    tab.finger_down(css(stage), pixel.x, pixel.y, finger: finger_number(pointer))
   }
+}
+
+pub fn move_through(tab: BrowserTab, places: [Point], pointer: Pointer = :mouse) {
+  for pixel in on_stage(tab, places) {
+    if pointer == :mouse {
+      tab.point_at(css(stage), pixel.x, pixel.y)
+    } else {
+      tab.finger_move(css(stage), pixel.x, pixel.y, finger: finger_number(pointer))
+    }
+  }
+}
+
+pub fn let_go(tab: BrowserTab, pointer: Pointer = :mouse) {
+  if pointer == :mouse { tab.pointer_up() } else { tab.finger_up(finger: finger_number(pointer)) }
+}
+
+// Leaves the pointer down.
+pub fn drag(tab: BrowserTab, places: [Point], pointer: Pointer = :mouse) {
+  press_at(tab, places[0], pointer)
+  move_through(tab, places[1..], pointer)
 }
 
 pub fn draw(tab: BrowserTab, places: [Point]) {
   drag(tab, places)
-  tab.pointer_up()
+  let_go(tab)
   settle()
 }
 
@@ -49,12 +70,23 @@ pub const smile: List<Point> = List.filled_by(9, i => {
 
 pub const smile_middle = point(60, 100)
 
-// The numbers of arcs and of mirrors.
-pub fn tally(tab: BrowserTab) -> List<Text> { tab.texts(css(".tally dd"))[..2].map(text => text) }
-
 // This stroke is one arc, with no room for its mirror. The badge that marks it covers `on_badge`.
 pub const along_wall: List<Point> = [point(-50, -488), point(0, -492), point(50, -488)]
 pub const on_badge = point(0, -484)
+
+pub fn arcs_mirrors_and_rays(tab: BrowserTab) -> List<Text> { tab.texts(css(".tally dd")) }
+
+pub fn arcs_and_mirrors(tab: BrowserTab) -> List<Text> { arcs_mirrors_and_rays(tab)[..2] }
+
+pub fn arcs(tab: BrowserTab) -> Text { arcs_mirrors_and_rays(tab)[0] }
+
+// What follows a link's #.
+pub fn fragment_of(link: Str) -> Text { link.cut('#').1 else "" }
+
+// The link that the page copied, as an address for a tab to visit.
+pub fn copied_address(tab: BrowserTab) -> Text {
+  "/#" + fragment_of(tab.copied() else panic("nothing was copied"))
+}
 
 // The bytes of the picture that the page saves. The keyboard leaves a stroke in hand.
 pub fn saved(tab: BrowserTab, by_keyboard: Bool = false) -> List<u8> {
