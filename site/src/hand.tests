@@ -1,6 +1,10 @@
 import test_tabs { BrowserTab, css, wait }
+import ./canvases { color_on, shines }
 import ./plane { Point, point }
-import ./visitor { Pointer, arcs_and_mirrors, arrive, drag, let_go, move_through, press_at, stage }
+import ./visitor {
+  Pointer, arcs_and_mirrors, arrive, drag, draw, let_go, move_through, press_at, smile,
+  smile_middle, stage,
+}
 
 with test_tabs
 
@@ -61,4 +65,80 @@ test "the sun follows the pointer that holds it, whatever else happens" {
     drag_despite(tab, [point(0, -556), point(393, -393)], pointer, distraction, 0)
     expect (distraction, tab.value("Time of day")) == (distraction, "900")
   }
+}
+
+test "a stroke that leaves the vault slides along the wall" {
+  tab = arrive()
+  drag(tab, [point(0, 300), point(0, 560), point(60, 560)])
+  expect color_on(tab, :marks, point(0, 540)).a == 0
+    and color_on(tab, :marks, point(53, 491)).a > 100
+}
+
+test "Escape drops the stroke that's being drawn" {
+  tab = arrive()
+  drag(tab, smile)
+  tab.press("escape")
+  let_go(tab)
+  expect arcs_and_mirrors(tab) == ["0", "0"] and tab.has_text(css(".hint"), "Draw a curve here")
+}
+
+test "a right click, or a press below the vault, draws nothing" {
+  tab = arrive()
+  tab.right_click(css(stage))
+  draw(tab, [point(-500, 500), point(0, 0)])
+  expect tab.is_visible("Draw on the floor to begin your own")
+}
+
+test "a second finger doesn't spoil a stroke, and an interrupted one is dropped" {
+  tab = arrive()
+  press_at(tab, point(0, 0), :finger)
+  drag(tab, [point(0, 300), point(75, 300)], :second_finger)
+  let_go(tab, :second_finger)
+  expect arcs_and_mirrors(tab) == ["0", "0"]
+  move_through(tab, [point(100, 0)], :finger)
+  let_go(tab, :finger)
+  expect arcs_and_mirrors(tab) == ["1", "1"]
+
+  drag(tab, [point(0, 300), point(100, 0)], :finger)
+  tab.cancel_touch()
+  expect arcs_and_mirrors(tab) == ["1", "1"] and color_on(tab, :marks, point(100, 0)).a < 100
+}
+
+test "Undo in the middle of a stroke drops only that stroke" {
+  tab = arrive()
+  draw(tab, [point(0, -200)])
+  drag(tab, smile)
+  tab.press("ctrl+z")
+  let_go(tab)
+  expect arcs_and_mirrors(tab) == ["1", "1"]
+}
+
+test "a stroke that's asked for a menu goes on, and ends with its button's release" {
+  tab = arrive()
+  drag(tab, smile)
+  tab.fire_event(css(stage), "contextmenu")
+  expect shines(tab, smile_middle) and arcs_and_mirrors(tab) == ["0", "0"]
+  let_go(tab)
+  expect arcs_and_mirrors(tab) == ["1", "1"]
+}
+
+// A phone asks for a menu when a finger has been still for half a second.
+test "a finger that rests before it moves still draws its stroke" {
+  tab = arrive()
+  press_at(tab, point(0, 0), :finger)
+  tab.fire_event(css(stage), "contextmenu")
+  move_through(tab, [point(100, 0)], :finger)
+  let_go(tab, :finger)
+  expect arcs_and_mirrors(tab) == ["1", "1"]
+}
+
+test "the page says when a stroke can get no longer, and still lights it" {
+  set_time_limit(3m)
+  tab = arrive()
+  drag(tab, List.filled_by(599, i => plane.rotated(point(150.0 + F64(i) * 0.1, 0), F64(i) * 0.06)))
+  expect tab.count(css(".hint")) == 0
+  move_through(tab, [plane.rotated(point(210, 0), 36.0)])
+  expect tab.is_visible("That’s as long as one stroke can be")
+  let_go(tab)
+  expect arcs_and_mirrors(tab)[1] != "0" and tab.count(css(".hint")) == 0
 }

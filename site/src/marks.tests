@@ -1,10 +1,11 @@
 import test_tabs { BrowserTab, css }
-import ./canvases { color_on, is_warning }
+import ./canvases { brightness_at, color_on, is_warning }
 import ./plane { point }
 import ./stroke { Stroke }
 import ./tracery
 import ./visitor {
-  along_wall, arcs_and_mirrors, arrive, draw, on_badge, settle, smile, smile_middle,
+  along_wall, arcs_and_mirrors, arcs_mirrors_and_rays, arrive, draw, on_badge, settle, smile,
+  smile_middle,
 }
 
 with test_tabs
@@ -54,4 +55,17 @@ test "every arc that has no room is dashed and counted" {
       .map(at => color_on(tab, :marks, at))
     expect colors.any(color => color.r > 240 and color.g < 130 and color.a > 200)
   }
+}
+
+test "an arc whose mirror can't fit is marked, and stays dark" {
+  tab = arrive()
+  draw(tab, along_wall)
+  expect arcs_mirrors_and_rays(tab) == ["1", "0", "0"]
+  expect tab.has_text(css(".misfits"), "for 1 marked arc won’t fit")
+  mark = color_on(tab, :marks, on_badge)
+  expect mark.r > 240 and mark.g < 130 and brightness_at(tab, point(0, -490)) == 0
+
+  draw(tab, smile)
+  expect arcs_and_mirrors(tab) == ["2", "1"]
+    and tab.has_text(css(".misfits"), "for 1 marked arc won’t fit")
 }

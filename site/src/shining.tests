@@ -1,6 +1,8 @@
 // The line shines while it's being drawn, as a visitor sees it.
 import test_tabs { BrowserTab, TestColor, css, wait }
-import ./canvases { Canvas, across, color_on, colors_on, is_chalked, is_dark, is_warning, shines }
+import ./canvases {
+  Canvas, across, brightness_at, color_on, colors_on, is_chalked, is_dark, is_warning, shines,
+}
 import ./plane { Point, point }
 import ./visitor {
   Pointer, along_wall, arcs_and_mirrors, arcs_mirrors_and_rays, arrive, drag, let_go, move_through,
@@ -215,4 +217,15 @@ test "a line on a busy floor gets that floor's exposure" {
   tab.click("Spiral")
   drag(tab, under)
   expect 0 < colors_on(tab, :trail, over_it).sum(color => color.r) < alone
+}
+
+test "for a visitor who wants less motion, a stroke is only chalk until it's finished" {
+  tab = arrive()
+  tab.set_reduced_motion(true)
+  drag(tab, smile)
+  settle()
+  expect color_on(tab, :marks, smile_middle).a > 100 and is_dark(tab, smile_middle)
+  let_go(tab)
+  settle()
+  expect color_on(tab, :marks, smile_middle).a < 40 and brightness_at(tab, smile_middle) > 220
 }
