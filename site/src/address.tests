@@ -1,7 +1,10 @@
 import test_tabs { css, wait }
 import ./canvases { brightness_at }
 import ./plane { point }
-import ./visitor { arcs, arcs_and_mirrors, arcs_mirrors_and_rays, arrive, copied_address, draw, settle, smile, smile_middle, stage }
+import ./visitor {
+  arcs, arcs_and_mirrors, arcs_mirrors_and_rays, arrive, copied_address, draw, settle, smile,
+  smile_middle, stage,
+}
 
 with test_tabs
 

@@ -4,7 +4,9 @@ import ./canvases { brightness_at }
 import ./link
 import ./plane { Point, point }
 import ./stroke { Kind }
-import ./visitor { arcs_and_mirrors, arrive, copied_address, drag, draw, fragment_of, let_go, saved, settle }
+import ./visitor {
+  arcs_and_mirrors, arrive, copied_address, drag, draw, fragment_of, let_go, saved, settle,
+}
 
 with test_tabs
 

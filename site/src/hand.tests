@@ -2,13 +2,13 @@ import test_tabs { BrowserTab, css, wait }
 import ./canvases { color_on, shines }
 import ./plane { Point, point }
 import ./visitor {
-  Pointer, arcs_and_mirrors, arrive, drag, draw, let_go, move_through, press_at, smile,
-  smile_middle, stage,
+  Pointer, arcs_and_mirrors, arrive, drag, draw, let_go, move_through, press_at, smile, stage,
 }
 
 with test_tabs
 
-// What can happen in the middle of a gesture without the visitor's meaning to end it.
+// What can happen in the middle of a gesture without the visitor's meaning to end it. A phone asks
+// for a menu when a finger has been still for half a second.
 type Distraction = nothing | pause | menu | other_finger | other_key | focus_move | wheel
 
 fn distract(tab: BrowserTab, distraction: Distraction) {
@@ -17,7 +17,7 @@ fn distract(tab: BrowserTab, distraction: Distraction) {
     :pause => wait(2s)
     :menu => tab.fire_event(css(stage), "contextmenu")
     :other_finger => {
-      press_at(tab, point(0, 300), :second_finger)
+      drag(tab, [point(0, 300), point(75, 300)], :second_finger)
       let_go(tab, :second_finger)
     }
     :other_key => tab.press("shift+a")
@@ -26,32 +26,24 @@ fn distract(tab: BrowserTab, distraction: Distraction) {
   }
 }
 
-// Drags through the places, and is distracted just after reaching the one at `moment`.
-fn drag_despite(
-  tab: BrowserTab,
-  places: [Point],
-  pointer: Pointer,
-  distraction: Distraction,
-  moment: Int,
-) {
-  drag(tab, places[..=moment], pointer)
-  distract(tab, distraction)
-  move_through(tab, places[moment + 1..], pointer)
-  let_go(tab, pointer)
-}
-
 test "a stroke comes out the same, whatever else happens while it's drawn" {
   set_time_limit(2m)
   (tab, pointer) = (arrive(), each(Pointer.mouse, Pointer.finger))
   corner: List<Point> = [point(0, 0), point(96, 0), point(96, 96)]
-  drag_despite(tab, corner, pointer, :nothing, 0)
+  drag(tab, corner, pointer)
+  let_go(tab, pointer)
   undisturbed = tab.address()
   expect arcs_and_mirrors(tab) == ["2", "2"]
 
   for distraction in Distraction.all {
     for moment in 0..corner.size {
       tab.press("ctrl+z")
-      drag_despite(tab, corner, pointer, distraction, moment)
+      drag(tab, corner[..=moment], pointer)
+      distract(tab, distraction)
+      expect (distraction, arcs_and_mirrors(tab)) == (distraction, ["0", "0"])
+      move_through(tab, corner[moment + 1..], pointer)
+      if moment == corner.size - 1 { expect shines(tab, point(48, 0)) }
+      let_go(tab, pointer)
       expect (distraction, tab.address()) == (distraction, undisturbed)
     }
   }
@@ -62,7 +54,10 @@ test "the sun follows the pointer that holds it, whatever else happens" {
   (tab, pointer) = (arrive("/#fkfk"), each(Pointer.mouse, Pointer.finger))
   for distraction in Distraction.all {
     tab.type("Time of day", "720")
-    drag_despite(tab, [point(0, -556), point(393, -393)], pointer, distraction, 0)
+    press_at(tab, point(0, -556), pointer)
+    distract(tab, distraction)
+    move_through(tab, [point(393, -393)], pointer)
+    let_go(tab, pointer)
     expect (distraction, tab.value("Time of day")) == (distraction, "900")
   }
 }
@@ -87,49 +82,6 @@ test "a right click, or a press below the vault, draws nothing" {
   tab.right_click(css(stage))
   draw(tab, [point(-500, 500), point(0, 0)])
   expect tab.is_visible("Draw on the floor to begin your own")
-}
-
-test "a second finger doesn't spoil a stroke, and an interrupted one is dropped" {
-  tab = arrive()
-  press_at(tab, point(0, 0), :finger)
-  drag(tab, [point(0, 300), point(75, 300)], :second_finger)
-  let_go(tab, :second_finger)
-  expect arcs_and_mirrors(tab) == ["0", "0"]
-  move_through(tab, [point(100, 0)], :finger)
-  let_go(tab, :finger)
-  expect arcs_and_mirrors(tab) == ["1", "1"]
-
-  drag(tab, [point(0, 300), point(100, 0)], :finger)
-  tab.cancel_touch()
-  expect arcs_and_mirrors(tab) == ["1", "1"] and color_on(tab, :marks, point(100, 0)).a < 100
-}
-
-test "Undo in the middle of a stroke drops only that stroke" {
-  tab = arrive()
-  draw(tab, [point(0, -200)])
-  drag(tab, smile)
-  tab.press("ctrl+z")
-  let_go(tab)
-  expect arcs_and_mirrors(tab) == ["1", "1"]
-}
-
-test "a stroke that's asked for a menu goes on, and ends with its button's release" {
-  tab = arrive()
-  drag(tab, smile)
-  tab.fire_event(css(stage), "contextmenu")
-  expect shines(tab, smile_middle) and arcs_and_mirrors(tab) == ["0", "0"]
-  let_go(tab)
-  expect arcs_and_mirrors(tab) == ["1", "1"]
-}
-
-// A phone asks for a menu when a finger has been still for half a second.
-test "a finger that rests before it moves still draws its stroke" {
-  tab = arrive()
-  press_at(tab, point(0, 0), :finger)
-  tab.fire_event(css(stage), "contextmenu")
-  move_through(tab, [point(100, 0)], :finger)
-  let_go(tab, :finger)
-  expect arcs_and_mirrors(tab) == ["1", "1"]
 }
 
 test "the page says when a stroke can get no longer, and still lights it" {

@@ -62,13 +62,19 @@ test "half a circle shines, under a mouse or under a finger on a phone" {
 }
 
 test "with reduced motion, the line is chalk and nothing shines until the hand lifts" {
-  tab = arrive_for("Crisp")
+  tab = arrive()
+  on_smile: List<Point> = [smile_middle]
+  (kind, line, on_line) = each(("Crisp", half_level, on_half_level), ("Glow", smile, on_smile))
+  if each(true, false) { tab.click("Clear") }
+  tab.click(kind)
   tab.set_reduced_motion(true)
-  drag(tab, half_level)
+  drag(tab, line)
   wait(5s)
-  expect on_half_level.all(place => is_chalked(tab, place) and is_dark(tab, place))
+  expect on_line.all(place => is_chalked(tab, place) and is_dark(tab, place))
   let_go(tab)
-  expect on_half_level.all(place => shines(tab, place) and not is_chalked(tab, place))
+  expect on_line.all(place => shines(tab, place) and not is_chalked(tab, place))
+  settle()
+  expect on_line.all(at => color_on(tab, :marks, at).a < 40 and brightness_at(tab, at) > 220)
 }
 
 test "where there's no room for a mirror, the line stays chalk and isn't marked yet" {
@@ -118,10 +124,10 @@ test "a stroke that ends while an example is going up doesn't go dark to wait fo
   expect shines(tab, point(0, 200)) and shines(tab, on_hello_o)
 }
 
-fn arrive_at_hello() -> BrowserTab {
+fn arrive_at_hello(kind: Str) -> BrowserTab {
   tab = arrive()
   tab.click("Hello")
-  tab.click("Crisp")
+  tab.click(kind)
   settle()
   tab
 }
@@ -134,7 +140,7 @@ fn sample(tab: BrowserTab, canvas: Canvas) -> List<TestColor> {
 
 test "a half-drawn stroke is in neither the address, a link nor a picture, and moves no mirror" {
   set_time_limit(2m)
-  tab = arrive_at_hello()
+  tab = arrive_at_hello("Crisp")
   (address, picture, figures) = (tab.address(), saved(tab), arcs_mirrors_and_rays(tab))
   (light, fittings) = (sample(tab, :light), sample(tab, :fittings))
   expect light.any(color => color.r > 100) and fittings.any(color => color.a > 0)
@@ -163,7 +169,7 @@ type Mishap = escape | undo | interruption | too_many_arcs
 
 test "a stroke that's dropped leaves no trace, on the stage or in the next stroke" {
   set_time_limit(3m)
-  (tab, mishap) = (arrive_at_hello(), Mishap.all[each(0..Mishap.all.size)])
+  (tab, mishap) = (arrive_at_hello(each("Crisp", "Glow")), Mishap.all[each(0..Mishap.all.size)])
   canvases: List<Canvas> = [:stones, :fittings, :light, :marks]
   (address, before) = (tab.address(), canvases.map(canvas => sample(tab, canvas)))
   drag(tab, underline, if mishap == :interruption { :finger } else { :mouse })
@@ -180,7 +186,11 @@ test "a stroke that's dropped leaves no trace, on the stage or in the next strok
   }
 
   expect is_dark(tab, point(0, 200)) and not is_chalked(tab, underline[1])
+  expect color_on(tab, :marks, underline[1]).a < 100
+  expect tab.is_visible("That stroke would take the vault past its 200 mirrors.")
+    == (mishap == :too_many_arcs)
   if mishap is :escape | :undo { let_go(tab) }
+  expect arcs_and_mirrors(tab) == ["24", "24"]
   settle()
   expect tab.count(css(".stage canvas")) == canvases.size and tab.address() == address
   expect canvases.map(canvas => sample(tab, canvas)) == before
@@ -217,15 +227,4 @@ test "a line on a busy floor gets that floor's exposure" {
   tab.click("Spiral")
   drag(tab, under)
   expect 0 < colors_on(tab, :trail, over_it).sum(color => color.r) < alone
-}
-
-test "for a visitor who wants less motion, a stroke is only chalk until it's finished" {
-  tab = arrive()
-  tab.set_reduced_motion(true)
-  drag(tab, smile)
-  settle()
-  expect color_on(tab, :marks, smile_middle).a > 100 and is_dark(tab, smile_middle)
-  let_go(tab)
-  settle()
-  expect color_on(tab, :marks, smile_middle).a < 40 and brightness_at(tab, smile_middle) > 220
 }

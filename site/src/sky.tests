@@ -3,7 +3,9 @@ import ./canvases { brightness_at, color_on }
 import ./plane { point }
 import ./shapes { pieces_of }
 import ./stroke { Stroke }
-import ./visitor { arcs_and_mirrors, arrive, drag, draw, let_go, move_through, settle, smile, smile_middle }
+import ./visitor {
+  arcs_and_mirrors, arrive, drag, draw, let_go, move_through, settle, smile, smile_middle,
+}
 
 with test_tabs
 

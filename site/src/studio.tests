@@ -65,18 +65,6 @@ test "an example can be drawn on, and choosing it twice is one step" {
   expect tab.is_disabled("Undo")
 }
 
-test "a stroke that needs too many mirrors is refused, and the page says why" {
-  tab = arrive()
-  draw(tab, smile)
-  drag(
-    tab,
-    List.filled_by(60, i => point(if i % 2 == 0 { -300 } else { 300 }, F64(i) * 8.0 - 240.0)),
-  )
-  let_go(tab)
-  expect tab.is_visible("That stroke would take the vault past its 200 mirrors.")
-  expect arcs_and_mirrors(tab) == ["1", "1"]
-}
-
 test "earlier light stays on when a stroke ends" {
   tab = arrive()
   draw(tab, smile)
