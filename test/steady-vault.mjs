@@ -30,7 +30,8 @@ for (const [width, height] of [[412, 915], [390, 800], [768, 1024]]) {
   })
 }
 
-visit("so is one in a window that has a scroll bar", { width: 1366, height: 700 }, async tab => {
+const shortWindow = { width: 1366, height: 700 }
+visit("a line over the swan is kept in a window that has a scroll bar", shortWindow, async tab => {
   await tab.click("Follow one ray")
   assert(await tab.run(() => document.documentElement.clientWidth < innerWidth))
   await expectLineKept(tab, "mouse", line([0, -200], [0, 200], 20))

@@ -52,7 +52,7 @@ test "a visitor who wants less motion still gets the light, and the sun's return
   expect tab.value("Time of day") == "720" and brightness_at(tab, smile_middle) > 220
 }
 
-test "the stage and its draft show the traced light of a crisp drawing too" {
+test "the stage and its draft show just the traced light of a crisp drawing" {
   set_time_limit(2m)
   tab = arrive()
   tab.click("Hello")

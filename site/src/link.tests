@@ -27,7 +27,7 @@ test "a damaged link is refused" {
   expect decode(each("fkf", "fkfk-", "-", "fkfz", "vvfk", "0000", "fké", "FKFK")) is none
 }
 
-test "so is one whose x is out of place" {
+test "a link whose x is out of place is refused" {
   expect decode(each("x", "fkfk-x", "xxfkfk", "fkfkx", "fkfkxfkfk", "xfkf", "Xfkfk")) is none
 }
 

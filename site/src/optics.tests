@@ -85,7 +85,7 @@ test "at any hour, the mirrors of any stroke send light where the plain tracer d
 }
 
 // A tight arc has a deep mirror, which shades itself and strikes its own light most often.
-test "so do the deepest mirrors, all through the day" {
+test "all through the day, the deepest mirrors send light where the plain tracer does" {
   end = rotated(point(0, -20), F64(each(-2..=2)) * 0.5)
   arc = Arc.between(point(0, 0), end, 1.0, 1.0, each(true, false))
   strip = lone_piece(arc, each(Kind.glow, Kind.crisp)).mirror
@@ -93,12 +93,16 @@ test "so do the deepest mirrors, all through the day" {
   for time in sun.dawn..=sun.dusk by 20 { expect_plain_paths(strip, time, 23) }
 }
 
-test "so does a mug, from every facet" {
+test "every facet of a mug sends light where the plain tracer does" {
   expect_plain_paths(mug(5, 175), each(sun.dawn, 9 * 60 + 1, sun.noon, 17 * 60), 1)
 }
 
 // A planned screen is seldom met from behind or after several bounces, but one in a mug often is.
-test "so does a mug with a screen anywhere near it" (from: Spot, to: Spot, time: sun.Time) {
+test "a mug with a screen anywhere near it sends light where the plain tracer does" (
+  from: Spot,
+  to: Spot,
+  time: sun.Time,
+) {
   screen = Screen { from: from.place() * 0.7 + 0.3, to: to.place() * 0.7 + 0.3 }
   expect_plain_paths(mug(5, 175).with_screen(screen), time, 7)
 }
@@ -118,7 +122,7 @@ test "every mirror that fits is hollow" (first: Spot, second: Spot, seed: u64) {
 }
 
 // Rounding matters most where a mirror hardly has to turn the light.
-test "so are those whose arcs run almost along the sunlight" {
+test "a mirror is hollow even if its arc runs almost along the sunlight" {
   end = rotated(point(0, each(10.0, 160.0)), F64(each(-10..=10)) * 0.03)
   arc = Arc.between(point(0, 400) - end, point(0, 400), 0.0, 0.1, each(true, false))
   strip = lone_piece(arc, each(Kind.glow, Kind.crisp)).mirror

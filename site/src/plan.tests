@@ -173,7 +173,7 @@ test "a crisp mirror comes within 8 units, and is the nearer of those that fit" 
   }
 }
 
-test "that holds all round the wall, where one of them or both may not fit" {
+test "all round the wall, a crisp mirror is the nearer of those that fit, if either does" {
   pieces = pieces_of([round(point(0, 0), each(440.0, 470.0, 494.0), 0, 360).made(:crisp)])
   for piece in pieces { expect_nearer_close_mirror(piece) }
 }

@@ -63,7 +63,7 @@ test "a crisp ray's story says that it ends on the screen, when it does and not 
     == true
 }
 
-test "it says so too if the ray strikes its mirror again on the way" {
+test "a crisp ray's story says that it ends on the screen, even after a second bounce" {
   pieces = pieces_of([crisp_line(point(0, 0), point(-11, -160))])
   probes =
     List.filled_by(stops_an_arc, stop => at_stop(pieces, stop, sun.noon) else panic("no probe"))

@@ -76,7 +76,7 @@ test "at noon, rays graze every part of each arc" (first: Spot, rest: List<Spot>
   }
 }
 
-test "that holds for curves in every direction too" {
+test "at noon, rays graze every part of curves that run in every direction" {
   kind = each(Kind.glow, Kind.crisp)
   circle = round(point(0, 0), each(25.0, 90.0, 260.0), 7, 367)
   for piece in pieces_of([circle.made(kind), wave(4, 80).made(kind)]) {

@@ -59,7 +59,7 @@ test "a screen is just past its arc, and catches all the noon light with little 
   }
 }
 
-test "so is that of an arc that's long, lopsided or bent past a right angle" {
+test "a screen is snug for an arc that's long, lopsided or bent past a right angle" {
   (chord, lead, trail) =
     each((20.0, 1.0, 1.0), (170.0, 0.2, 0.7), (170.0, 0.7, 0.2), (170.0, 0.0, 0.0))
   end = plane.rotated(point(0, -chord), F64(each(-3..=3)) * 0.5)
@@ -70,7 +70,7 @@ test "so is that of an arc that's long, lopsided or bent past a right angle" {
 }
 
 // These lean so little that their light runs down the page, and skims its mirror.
-test "so is that of a line whose rays strike its mirror again, and it catches those too" {
+test "a screen is snug for a line whose rays strike its mirror again, and catches those too" {
   piece = pieces_of([crisp_line(point(0, 0), point(-each(10.0, 11.0, 14.0), -160))])[0]
   expect_snug_screen(piece)
   traced = rays.trace(piece.mirror, noon_light)
