@@ -2,8 +2,8 @@ import test_tabs { css, wait }
 import ./canvases { brightness_at }
 import ./plane { point }
 import ./visitor {
-  arcs, arcs_and_mirrors, arcs_mirrors_and_rays, arrive, copied_address, draw, settle, smile,
-  smile_middle, stage,
+  arcs, arcs_and_mirrors, arcs_mirrors_and_rays, arrive, copied_address, draw, invitation, level,
+  settle, smile, smile_middle, stage,
 }
 
 with test_tabs
@@ -62,7 +62,7 @@ test "a damaged link is explained, and the page still works" {
 test "a link to the opening swan shows it in a tab that's been drawn in, and can be undone" {
   tab = arrive()
   tab.click("Copy a link")
-  draw(tab, [point(-200, 0), point(200, 0)])
+  draw(tab, level)
   drawn = tab.address()
   expect arcs(tab) == "4"
   tab.visit(copied_address(tab))
@@ -90,7 +90,7 @@ test "a swan that's come back to is at noon, and makes way for a stroke as it di
   tab.type("Time of day", "900")
   tab.visit("/#")
   settle()
-  expect tab.value("Time of day") == "720" and tab.is_visible("Draw on the floor to begin your own")
+  expect tab.value("Time of day") == "720" and tab.is_visible(invitation)
   draw(tab, smile)
   expect arcs_and_mirrors(tab) == ["1", "1"]
 }

@@ -5,12 +5,11 @@ import ./link
 import ./plane { Point, point }
 import ./stroke { Kind }
 import ./visitor {
-  arcs_and_mirrors, arrive, copied_address, drag, draw, fragment_of, let_go, saved, settle,
+  arcs, arcs_and_mirrors, arrive, copied_address, drag, draw, fragment_of, let_go, level, saved,
+  settle,
 }
 
 with test_tabs
-
-const level: List<Point> = [point(-200, 0), point(200, 0)]
 
 // The kinds of the strokes that the address holds.
 fn kinds(tab: BrowserTab) -> List<Kind> {
@@ -98,6 +97,22 @@ test "the heart is the same to the byte once it has been crisp and back" {
   expect saved(tab) != before
   tab.click("Make all glow")
   expect saved(tab) == before
+}
+
+test "converting the opening swan keeps it, and a reload keeps the drawing but not the choice" {
+  tab = arrive()
+  tab.click("Make all crisp")
+  draw(tab, level)
+  expect arcs(tab) == "33" and kinds(tab) == [:crisp, :crisp, :crisp, :crisp, :glow]
+  tab.press("ctrl+z")
+  expect arcs(tab) == "29"
+  tab.press("ctrl+y")
+  expect arcs(tab) == "33"
+
+  tab.click("Crisp")
+  expect choice(tab) == ["Crisp"]
+  tab.reload()
+  expect arcs(tab) == "33" and choice(tab) == ["Glow"]
 }
 
 test "converting works by keyboard, and leaves the sun and the choice alone" {

@@ -2,7 +2,8 @@ import test_tabs { BrowserTab, css, wait }
 import ./canvases { color_on, shines }
 import ./plane { Point, point }
 import ./visitor {
-  Pointer, arcs_and_mirrors, arrive, drag, draw, let_go, move_through, press_at, smile, stage,
+  Pointer, arcs, arcs_and_mirrors, arrive, drag, draw, hour, invitation, let_go, level,
+  move_through, press_at, smile, stage,
 }
 
 with test_tabs
@@ -81,7 +82,33 @@ test "a right click, or a press below the vault, draws nothing" {
   tab = arrive()
   tab.right_click(css(stage))
   draw(tab, [point(-500, 500), point(0, 0)])
-  expect tab.is_visible("Draw on the floor to begin your own")
+  expect tab.is_visible(invitation)
+}
+
+test "a drag with Ctrl held draws nothing" {
+  tab = arrive()
+  tab.key_down("ctrl")
+  draw(tab, level)
+  tab.key_up("ctrl")
+  expect arcs(tab) == "29" and tab.is_visible(invitation)
+}
+
+fn has_cursor(tab: BrowserTab, name: Str) -> Bool {
+  tab.attribute(css(stage), "style") == "cursor: {name};"
+}
+
+test "the cursor is a crosshair on the floor, and a hand that closes on the sun" {
+  tab = arrive()
+  move_through(tab, [point(0, 0)])
+  expect has_cursor(tab, "crosshair")
+  move_through(tab, [point(0, -556)])
+  expect has_cursor(tab, "grab")
+  press_at(tab, point(0, -556))
+  expect has_cursor(tab, "grabbing")
+  move_through(tab, [point(100, -100)])
+  expect has_cursor(tab, "grabbing")
+  let_go(tab)
+  expect has_cursor(tab, "crosshair") and hour(tab) == "15:00" and arcs(tab) == "29"
 }
 
 test "the page says when a stroke can get no longer, and still lights it" {

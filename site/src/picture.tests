@@ -129,6 +129,15 @@ test "a picture that's saved while the mirrors are going up is whole" {
   expect saved(tab) == early
 }
 
+test "the picture leaves out the ray that's being followed" {
+  set_time_limit(2m)
+  tab = arrive()
+  tab.click("Hello")
+  before = saved(tab)
+  tab.click("Follow one ray")
+  expect tab.is_visible("Ray to follow") and saved(tab) == before
+}
+
 test "there's nothing to save or share from an empty floor" {
   tab = arrive()
   tab.click("Clear")

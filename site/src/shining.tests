@@ -1,9 +1,14 @@
 // The line shines while it's being drawn, as a visitor sees it.
 import test_tabs { BrowserTab, TestColor, css, wait }
 import ./canvases {
-  Canvas, across, brightness_at, color_on, colors_on, is_chalked, is_dark, is_warning, shines,
+  Canvas, across, brightness_at, color_on, colors_on, expect_cells, is_chalked, is_dark, is_warning,
+  shines,
 }
 import ./plane { Point, point }
+import ./shapes { pieces_of }
+import ./stroke { Kind, Stroke }
+import ./sun
+import ./tracing { traced_pixels }
 import ./visitor {
   Pointer, along_wall, arcs_and_mirrors, arcs_mirrors_and_rays, arrive, drag, let_go, move_through,
   on_badge, saved, settle, smile, smile_middle,
@@ -35,6 +40,20 @@ test "a line shines behind a hand that rests, and isn't counted yet" {
     expect is_dark(tab, point(180, 0)) and is_chalked(tab, point(100, 0))
     expect arcs_mirrors_and_rays(tab) == ["0", "0", "0"]
   }
+}
+
+// One step makes one stretch, which is planned as a whole stroke is. The cells run the length of
+// the line and past both its ends, from 12 units above it to 12 below.
+test "a half-drawn stroke's canvas shows the traced light of its mirrors, and nothing else" {
+  set_time_limit(3m)
+  kind = each(Kind.glow, Kind.crisp)
+  tab = arrive_for(kind.label)
+  drag(tab, half_level)
+  pieces = pieces_of([Stroke.through(half_level, kind: kind)])
+  expect pieces.map(piece => piece.mirror.fits) == [true, true]
+
+  cells = List.filled_by(170 * 12, i => (140 + i % 170, 244 + i / 170))
+  expect_cells(tab, :trail, cells, traced_pixels(pieces, sun.noon, size: 500), 500)
 }
 
 test "the light is never more than 40 units behind a slow hand, whose tip is chalk" {

@@ -4,12 +4,11 @@ import ./plane { point }
 import ./shapes { pieces_of }
 import ./stroke { Stroke }
 import ./visitor {
-  arcs_and_mirrors, arrive, drag, draw, let_go, move_through, settle, smile, smile_middle,
+  arcs_and_mirrors, arrive, drag, draw, hour, invitation, let_go, move_through, settle, smile,
+  smile_middle,
 }
 
 with test_tabs
-
-fn hour(tab: BrowserTab) -> Text { tab.texts(css(".hour strong")).join("") }
 
 fn brightness_along(tab: BrowserTab) -> List<Int> {
   [smile[1], smile[4], smile[7]].map(place => brightness_at(tab, place))
@@ -99,7 +98,7 @@ test "a finger that lands just under the sun moves it, and doesn't draw" {
   tab.resize(390, 800)
   drag(tab, [point(0, -480), point(350, -350)], :finger)
   let_go(tab, :finger)
-  expect hour(tab) == "15:00" and tab.is_visible("Draw on the floor to begin your own")
+  expect hour(tab) == "15:00" and tab.is_visible(invitation)
 }
 
 test "the drawing melts while the sun is still moving" {

@@ -3,7 +3,8 @@ import test_tabs { css, wait }
 import ./canvases { brightness_at }
 import ./plane { point }
 import ./visitor {
-  arcs_and_mirrors, arrive, drag, draw, let_go, settle, smile, smile_middle, stage,
+  arcs, arcs_and_mirrors, arrive, drag, draw, hour, invitation, let_go, level, settle, smile,
+  smile_middle, stage,
 }
 
 with test_tabs
@@ -13,13 +14,26 @@ const swan_belly = point(10, 198)
 test "the page opens on a lit swan, which makes way for the first stroke" {
   tab = arrive()
   expect brightness_at(tab, swan_belly) > 220 and brightness_at(tab, smile_middle) < 120
-  expect tab.is_visible("Draw on the floor to begin your own")
+  expect tab.is_visible(invitation)
 
   draw(tab, smile)
   expect brightness_at(tab, swan_belly) < 40 and brightness_at(tab, smile_middle) > 220
   expect brightness_at(tab, smile_middle - point(0, 30)) == 0
-  expect arcs_and_mirrors(tab) == ["1", "1"]
-    and not tab.is_visible("Draw on the floor to begin your own")
+  expect arcs_and_mirrors(tab) == ["1", "1"] and not tab.is_visible(invitation)
+}
+
+test "the swan stays away if the first stroke is dropped, and Undo makes it the visitor's own" {
+  tab = arrive()
+  tab.type("Time of day", "540")
+  drag(tab, [point(0, 0), point(90, 0)])
+  tab.press("escape")
+  let_go(tab)
+  settle()
+  expect arcs(tab) == "0" and hour(tab) == "12:00"
+  tab.click("Undo")
+  expect arcs(tab) == "29" and not tab.is_visible(invitation)
+  draw(tab, level)
+  expect arcs(tab) == "33"
 }
 
 test "Undo and Redo step through the strokes, and back to the swan" {

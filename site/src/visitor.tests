@@ -70,6 +70,9 @@ pub const smile: List<Point> = List.filled_by(9, i => {
 
 pub const smile_middle = point(60, 100)
 
+// This stroke is four arcs.
+pub const level: List<Point> = [point(-200, 0), point(200, 0)]
+
 // This stroke is one arc, with no room for its mirror. The badge that marks it covers `on_badge`.
 pub const along_wall: List<Point> = [point(-50, -488), point(0, -492), point(50, -488)]
 pub const on_badge = point(0, -484)
@@ -79,6 +82,11 @@ pub fn arcs_mirrors_and_rays(tab: BrowserTab) -> List<Text> { tab.texts(css(".ta
 pub fn arcs_and_mirrors(tab: BrowserTab) -> List<Text> { arcs_mirrors_and_rays(tab)[..2] }
 
 pub fn arcs(tab: BrowserTab) -> Text { arcs_mirrors_and_rays(tab)[0] }
+
+pub fn hour(tab: BrowserTab) -> Text { tab.texts(css(".hour strong")).join("") }
+
+// The page says this while the opening swan is showing.
+pub const invitation = "Draw on the floor to begin your own"
 
 // What follows a link's #.
 pub fn fragment_of(link: Str) -> Text { link.cut('#').1 else "" }
