@@ -40,9 +40,9 @@ visit("a line still shines as it's drawn on a slow phone", phone, async tab => {
   await tab.frame()
   const reds = await tab.run(places => {
     // This canvas has a pixel for every 2 units.
-    const pen = document.querySelector("#trail").getContext("2d")
+    const context = document.querySelector("#trail").getContext("2d")
     return places.map(([x]) => {
-      const { data } = pen.getImageData(250 + x / 2, 247, 1, 7)
+      const { data } = context.getImageData(250 + x / 2, 247, 1, 7)
       return Math.max(...data.filter((_, i) => i % 4 === 0))
     })
   }, line([-250, 0], [250, 0], 10))

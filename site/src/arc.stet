@@ -11,9 +11,14 @@ const least_bow = 2.0
 // An arc that leans far more at one end than at the other would put all its bend in one spot.
 const most_lopsided = 3.0
 
-// The arc from `start` to `end` whose tangents there make about the angles `lead` and `trail` with
-// its chord.
-pub fn Arc.between(start: Point, end: Point, lead: F64, trail: F64, bends_right: Bool) -> Arc {
+// The arc from `start` to `end` whose tangents there make about these angles with its chord.
+pub fn Arc.between(
+  start: Point,
+  end: Point,
+  start_angle: F64,
+  end_angle: F64,
+  bends_right: Bool,
+) -> Arc {
   claim result.joins(start, end, bends_right)
 
   chord = distance(start, end)
@@ -22,8 +27,8 @@ pub fn Arc.between(start: Point, end: Point, lead: F64, trail: F64, bends_right:
   }
 
   least = min(4.0 * least_bow / chord, 0.12)
-  first = max(lead, trail / most_lopsided).clamp(least, 1.0)
-  second = max(trail, lead / most_lopsided).clamp(least, 1.0)
+  first = max(start_angle, end_angle / most_lopsided).clamp(least, 1.0)
+  second = max(end_angle, start_angle / most_lopsided).clamp(least, 1.0)
 
   // This is the law of sines, in the triangle that the chord makes with the two tangents.
   share = second.sin() / (first + second).sin()
@@ -90,6 +95,3 @@ pub fn Arc.points(self, steps: Size) -> List<Point> {
 }
 
 pub fn Arc.length(self) -> F64 { plane.length_of(@points(16)) }
-
-// How far a place is from the arc, to within a small part of its bow.
-pub fn Arc.distance_to(self, place: Point) -> F64 { plane.distance_to_line(place, @points(16)) }

@@ -11,7 +11,7 @@ test "noon light off any mirror of the family grazes the arc" {
   mirror = family.mirror(least + each(0.0, 150.0))
   for i in 0..200 {
     normal = Direction.of((mirror[i + 1] - mirror[i]).perpendicular()) else panic("no facet")
-    bounce = Bounce(mirror[i].mix(mirror[i + 1], 0.5), sun.light_at(sun.noon), normal)
+    bounce = Bounce(mirror[i].mix(mirror[i + 1], 0.5), sun.light_direction(sun.noon), normal)
     fraction = (F64(i) + 0.5) / 200.0
     to_arc = arc.at(fraction) - bounce.at
     expect to_arc.dot(bounce.outgoing) >= least_throw - 0.01

@@ -1,7 +1,7 @@
 // Paints the sun, and its track round the top of the vault.
 import browser
 import math { pi, tau }
-import ./paint { Pen }
+import ./paint { Context }
 import ./plane { Point }
 import ./sun { Time }
 
@@ -16,30 +16,30 @@ pub fn is_finger_on_sun(place: Point, time: Time) -> Bool {
   plane.distance(place, sun.bearing(time) * track_radius) < 100.0
 }
 
-pub fn paint_track(pen: Pen) {
-  pen.begin_path()
-  pen.arc(0, 0, track_radius, pi, tau)
-  pen.stroke_style = faint_gold
-  pen.line_width = 1.5
-  pen.stroke()
+pub fn paint_track(context: Context) {
+  context.begin_path()
+  context.arc(0, 0, track_radius, pi, tau)
+  context.stroke_style = faint_gold
+  context.line_width = 1.5
+  context.stroke()
 
   for hour in 6..=18 {
     place = sun.bearing(hour * 60) * track_radius
     if hour % 3 == 0 {
-      paint.disc(pen, place, 20, paint.earth)
-      paint.label(pen, "{hour}", place, if hour == 12 { "#f6c572" } else { "#a0937f" }, 25)
+      paint.disc(context, place, 20, paint.earth)
+      paint.label(context, "{hour}", place, if hour == 12 { "#f6c572" } else { "#a0937f" }, 25)
     } else {
-      paint.disc(pen, place, 3, "#7d6540")
+      paint.disc(context, place, 3, "#7d6540")
     }
   }
 }
 
-pub fn paint_sun(pen: Pen, time: Time) {
+pub fn paint_sun(context: Context, time: Time) {
   center = sun.bearing(time) * track_radius
-  paint.disc(pen, center, 27, paint.earth)
-  paint.disc(pen, center, 14.5, "#ffe2a0")
+  paint.disc(context, center, 27, paint.earth)
+  paint.disc(context, center, 14.5, "#ffe2a0")
   for i in 0..12 {
     spoke = plane.rotated(sun.bearing(time), F64(i) * tau / 12.0)
-    paint.line(pen, [center + spoke * 20.0, center + spoke * 26.0], "#f6c572", 2.5)
+    paint.line(context, [center + spoke * 20.0, center + spoke * 26.0], "#f6c572", 2.5)
   }
 }

@@ -11,10 +11,10 @@ const most_rays = 3000
 pub fn blank() -> Film { Film(size) }
 
 // Only the first `built` mirrors give light.
-pub fn expose(edit light: Film, pieces: [Piece], time: sun.Time, built: F64 = F64.infinity()) {
+pub fn expose(edit film: Film, pieces: [Piece], time: sun.Time, built: F64 = F64.infinity()) {
   stride = plan.ray_count(pieces) / most_rays + 1
   for i, piece in pieces {
-    traced = rays.trace(piece.mirror, sun.light_at(time), stride)
-    for ray in motion.first_part(traced, motion.share_done(i, built)) { light.expose(ray) }
+    traced = rays.trace(piece.mirror, sun.light_direction(time), stride)
+    for ray in motion.first_part(traced, motion.share_done(i, built)) { film.expose(ray) }
   }
 }

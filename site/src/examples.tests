@@ -20,7 +20,7 @@ test "at noon, there's a dark gap between each letter of Hello and the next" {
   var right_edge = -500.0
   for i in 1..letters.size {
     pieces = pieces_of(strokes[letters[i - 1]..letters[i]])
-    traced = pieces.flat_map(piece => rays.trace(piece.mirror, sun.light_at(sun.noon)))
+    traced = pieces.flat_map(piece => rays.trace(piece.mirror, sun.light_direction(sun.noon)))
     lit = traced.map(ray => ray.bounce.at.x) + traced.map(ray => ray.end().x)
     expect lit.all(x => x > right_edge + 25.0)
     right_edge = lit.max() else panic("the letter is dark")

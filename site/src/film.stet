@@ -53,12 +53,6 @@ fn Film.streak(
   }
 }
 
-pub fn Film.light_at(self, place: Point) -> F64 {
-  position = @position_of(place)
-  row = position.y.round().to_int_clamped(0, @size - 1)
-  F64(@cells[row * @size + position.x.round().to_int_clamped(0, @size - 1)])
-}
-
 // Fills four bytes for each cell, which are red, green, blue and opacity. Every cell's light is
 // multiplied by the same `gain`, and no light gives black.
 pub fn Film.develop(self, gain: F64, edit pixels: [u8]) {

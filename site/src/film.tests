@@ -7,6 +7,13 @@ import ./stroke { Kind, Stroke }
 import ./sun
 import ./tracing { traced_film }
 
+// The amount of light in the cell that holds a place.
+pub fn amount_at(film: Film, place: Point) -> F64 {
+  position = film.position_of(place)
+  row = position.y.round().to_int_clamped(0, film.size - 1)
+  F64(film.cells[row * film.size + position.x.round().to_int_clamped(0, film.size - 1)])
+}
+
 test "a ray leaves the same light for its length in any direction, on any size of film" {
   size = each(100, 250)
   var film = Film(size)
@@ -18,15 +25,15 @@ test "a ray leaves the same light for its length in any direction, on any size o
 test "a ray lights its own path evenly, and nothing else" {
   var film = Film(100)
   film.expose(ray_from(point(-200, 105), point(1, 0), 300))
-  expect film.light_at(point(each(-195.0, -5.0, 95.0), 105)).is_near(0.1, 1e-6)
+  expect amount_at(film, point(each(-195.0, -5.0, 95.0), 105)).is_near(0.1, 1e-6)
   expect film.cells.count(light => light > 0.0) == 30
 }
 
 // How many of 36 spokes are brightest where they cross the ring, and white-hot there.
 fn spokes_in_focus(film: Film) -> Size {
   List.filled_by(36, i => rotated(point(1, 0), F64(i) * 0.1745)).count(spoke => {
-    brightest = List.filled_by(480, r => F64(r)).max_by(r => film.light_at(spoke * r)) else 0.0
-    brightest.is_near(150.0, 4.0) and film.light_at(spoke * brightest) > 0.8
+    brightest = List.filled_by(480, r => F64(r)).max_by(r => amount_at(film, spoke * r)) else 0.0
+    brightest.is_near(150.0, 4.0) and amount_at(film, spoke * brightest) > 0.8
   })
 }
 
@@ -34,7 +41,7 @@ test "a drawn ring is the brightest thing on the floor at noon, and has melted a
   ring = pieces_of([round(point(0, 0), 150, 0, 360)])
   at_noon = traced_film(ring, sun.noon, size: 500)
   expect spokes_in_focus(at_noon) == 36
-  expect at_noon.light_at(point(0, 0)) == 0.0
+  expect amount_at(at_noon, point(0, 0)) == 0.0
   expect spokes_in_focus(traced_film(ring, sun.noon + 60, size: 500)) <= 3
 }
 
@@ -51,10 +58,10 @@ test "a busy drawing gets a lower exposure, and a lone spark no more than a spar
 }
 
 // The most light that's found across the middle of an arc, which has the floor to itself.
-fn peak_of(length: F64, lead: F64) -> F64 {
-  arc = Arc.between(point(0, length / 2.0), point(0, -length / 2.0), lead, lead, true)
+fn peak_of(length: F64, angle: F64) -> F64 {
+  arc = Arc.between(point(0, length / 2.0), point(0, -length / 2.0), angle, angle, true)
   film = traced_film([lone_piece(arc)], sun.noon)
-  List.filled_by(9, i => film.light_at(arc.at(0.5) + point(F64(i - 4), 0))).max() else 0.0
+  List.filled_by(9, i => amount_at(film, arc.at(0.5) + point(F64(i - 4), 0))).max() else 0.0
 }
 
 test "arcs of any length and turn glow about as brightly as one another" {
@@ -72,7 +79,7 @@ fn peaks_along(strokes: [Stroke], kind: Kind) -> List<F64> {
     for step in 0..=20 {
       fraction = F64(step) / 20.0
       (place, across) = (piece.arc.at(fraction), piece.arc.tangent(fraction).perpendicular())
-      lights = List.filled_by(9, i => film.light_at(place + across * F64(i - 4) * 0.7))
+      lights = List.filled_by(9, i => amount_at(film, place + across * F64(i - 4) * 0.7))
       peaks.push(gain * (lights.max() else 0.0))
     }
   }

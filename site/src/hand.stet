@@ -36,7 +36,7 @@ pub live cursor: Literal = match @gesture {
 // The stroke that's being drawn.
 pub live chalk: List<Point> = if @gesture is :drawing(drawn, _) { drawn.places() } else { [] }
 
-pub live shine: Trail? = if @gesture is :drawing(_, lit) { lit } else { none }
+pub live trail: Trail? = if @gesture is :drawing(_, trail) { trail } else { none }
 
 pub live is_out_of_chalk = @gesture is :drawing(drawn, _) and drawn.is_full()
 
@@ -88,8 +88,8 @@ pub fn press(event: PointerEvent) {
   } else if is_on_floor {
     studio.make_way()
     sky.return_to_noon()
-    lit: Trail? = if motion.is_wanted() { Trail() } else { none }
-    @gesture = :drawing(Stroke(place, kind: @next_kind), lit)
+    first_trail: Trail? = if motion.is_wanted() { Trail() } else { none }
+    @gesture = :drawing(Stroke(place, kind: @next_kind), first_trail)
   } else if dial.is_on_track(place) {
     sky.pull_toward(place)
     @gesture = :moving_sun
@@ -103,9 +103,9 @@ pub fn move(event: PointerEvent) {
   if @gesture is :idle { lens.follow_near(place) }
   if event.id != @pointer_id { return }
   if @gesture is :moving_sun { sky.pull_toward(place) }
-  if edit @gesture is :drawing(drawn, shine) {
+  if edit @gesture is :drawing(drawn, trail_if_any) {
     for passed in path_of(event) { drawn.extend_to(passed) }
-    if edit shine is some(lit) { lit.follow(drawn) }
+    if edit trail_if_any is some(trail) { trail.follow(drawn) }
   }
 }
 

@@ -43,7 +43,7 @@ spec fn is_square_to(step: Point, normal: Direction) -> Bool {
 pub fn Mirror.new(take line: List<Point>, light: F64) -> Mirror {
   claim identical(result.line, old line) and result.screen is none
 
-  noon = sun.light_at(sun.noon).vector()
+  noon = sun.light_direction(sun.noon).vector()
   var facets = List<Facet>()
   for i in 1..line.size {
     normal = normal_of(line[i] - line[i - 1], noon) else continue

@@ -60,7 +60,7 @@ fn plain_path(line: [Point], screen: Screen?, first_step: Int, time: sun.Time) -
 
 fn expect_plain_paths(strip: Mirror, time: sun.Time, every_nth: Int) {
   for step in 0..strip.facets.size by every_nth {
-    traced = rays.path_from(strip, strip.facets[step], sun.light_at(time))
+    traced = rays.path_from(strip, strip.facets[step], sun.light_direction(time))
     plain = plain_path(strip.line, strip.screen, step, time)
     expect traced.size == max(plain.size - 1, 0)
     for i, ray in traced {

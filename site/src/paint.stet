@@ -9,7 +9,7 @@ pub const stage_width = 1170.0
 // The ground that the vault is buried in, as in style.css.
 pub const earth = "#0d0b0a"
 
-pub type Pen = CanvasRenderingContext2D
+pub type Context = CanvasRenderingContext2D
 
 // Setting a canvas's size throws its memory away, so this does that only if the size has changed.
 pub fn resize(canvas: HTMLCanvasElement, pixels: Int) {
@@ -18,39 +18,39 @@ pub fn resize(canvas: HTMLCanvasElement, pixels: Int) {
   canvas.height = pixels
 }
 
-// Wipes a canvas that covers the stage, and returns a pen whose origin is the middle of the vault.
-pub fn begin(canvas: HTMLCanvasElement, pixels: Int) -> Pen? {
+// Wipes a canvas that covers the stage, and puts its context's origin in the middle of the vault.
+pub fn begin(canvas: HTMLCanvasElement, pixels: Int) -> Context? {
   resize(canvas, pixels)
-  pen = try canvas.get_context("2d")
+  context = try canvas.get_context("2d")
   scale = F64(pixels) / stage_width
-  pen.set_transform(scale, 0, 0, scale, F64(pixels) / 2.0, F64(pixels) / 2.0)
-  pen.clear_rect(-stage_width / 2.0, -stage_width / 2.0, stage_width, stage_width)
-  pen.line_cap = :round
-  pen.line_join = :round
-  pen
+  context.set_transform(scale, 0, 0, scale, F64(pixels) / 2.0, F64(pixels) / 2.0)
+  context.clear_rect(-stage_width / 2.0, -stage_width / 2.0, stage_width, stage_width)
+  context.line_cap = :round
+  context.line_join = :round
+  context
 }
 
-pub fn line(pen: Pen, places: [Point], color: Str, width: F64, dashes: [F64] = []) {
-  pen.begin_path()
-  for place in places { pen.line_to(place.x, place.y) }
-  pen.stroke_style = color
-  pen.line_width = width
-  pen.set_line_dash(dashes)
-  pen.stroke()
-  pen.set_line_dash(List<F64>())
+pub fn line(context: Context, places: [Point], color: Str, width: F64, dashes: [F64] = []) {
+  context.begin_path()
+  for place in places { context.line_to(place.x, place.y) }
+  context.stroke_style = color
+  context.line_width = width
+  context.set_line_dash(dashes)
+  context.stroke()
+  context.set_line_dash(List<F64>())
 }
 
-pub fn disc(pen: Pen, center: Point, radius: F64, color: Str) {
-  pen.begin_path()
-  pen.arc(center.x, center.y, radius, 0, tau)
-  pen.fill_style = color
-  pen.fill()
+pub fn disc(context: Context, center: Point, radius: F64, color: Str) {
+  context.begin_path()
+  context.arc(center.x, center.y, radius, 0, tau)
+  context.fill_style = color
+  context.fill()
 }
 
-pub fn label(pen: Pen, text: Str, center: Point, color: Str, size: F64) {
-  pen.font = "{size}px Palatino, 'Times New Roman', serif"
-  pen.text_align = :center
-  pen.text_baseline = :middle
-  pen.fill_style = color
-  pen.fill_text(text, center.x, center.y)
+pub fn label(context: Context, text: Str, center: Point, color: Str, size: F64) {
+  context.font = "{size}px Palatino, 'Times New Roman', serif"
+  context.text_align = :center
+  context.text_baseline = :middle
+  context.fill_style = color
+  context.fill_text(text, center.x, center.y)
 }

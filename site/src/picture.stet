@@ -3,7 +3,7 @@
 import browser
 import widgets/toasts
 import ./dial
-import ./glow
+import ./lighting
 import ./lens
 import ./marks
 import ./masonry
@@ -22,7 +22,7 @@ pub action save() {
 
   (pieces, time) = (studio.pieces, sky.time)
   light = new_canvas()
-  await glow.paint_sharp(light, pieces, time)
+  await lighting.paint_sharp(light, pieces, time)
   whole = compose(light, pieces, time)
   if await whole.blob("image/png") is some(png) {
     Files.download(File([png], "gathered-sunlight.png", type: "image/png"))
@@ -37,17 +37,17 @@ fn new_canvas() -> HTMLCanvasElement {
 
 fn compose(light: HTMLCanvasElement, pieces: [Piece], time: sun.Time) -> HTMLCanvasElement {
   canvas = new_canvas()
-  pen = paint.begin(canvas, picture_size) else panic("a new canvas has a 2D context")
-  paint.disc(pen, point(0, 0), stage_width, paint.earth)
-  masonry.paint_vault(pen)
-  dial.paint_track(pen)
-  if lens.shows_mirrors { marks.paint_crisp_fittings(pen, pieces, F64.infinity()) }
+  context = paint.begin(canvas, picture_size) else panic("a new canvas has a 2D context")
+  paint.disc(context, point(0, 0), stage_width, paint.earth)
+  masonry.paint_vault(context)
+  dial.paint_track(context)
+  if lens.shows_mirrors { marks.paint_crisp_fittings(context, pieces, F64.infinity()) }
 
-  pen.global_composite_operation = :screen
-  pen.draw_image(light, -vault.radius, -vault.radius, 2.0 * vault.radius, 2.0 * vault.radius)
-  pen.global_composite_operation = :source_over
+  context.global_composite_operation = :screen
+  context.draw_image(light, -vault.radius, -vault.radius, 2.0 * vault.radius, 2.0 * vault.radius)
+  context.global_composite_operation = :source_over
 
-  marks.paint_pieces(pen, pieces, time, F64.infinity(), lens.shows_mirrors)
-  dial.paint_sun(pen, time)
+  marks.paint_pieces(context, pieces, time, F64.infinity(), lens.shows_mirrors)
+  dial.paint_sun(context, time)
   canvas
 }

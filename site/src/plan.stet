@@ -97,7 +97,7 @@ fn place_mirror(arc: Arc, kind: Kind, edit floor: Crowding) -> Mirror {
 // A mirror that light only skims runs close beside its arc, and some of its rays strike it again
 // before they get to the end. The screen is cut for the others, which come straight.
 fn screen_for(strip: Mirror, arc: Arc) -> Screen {
-  noon = sun.light_at(sun.noon)
+  noon = sun.light_direction(sun.noon)
   paths = strip.facets.map(facet => rays.path_from(strip, facet, noon))
   Screen.past(arc, paths.filter(path => path.size == 1).map(path => path[0].bounce))
 }

@@ -1,7 +1,9 @@
 import math { tau }
 import random
 import ./plane { distance, point }
-import ./shapes { crisp_line, lone_piece, pieces_of, round, scrawl, scribble, wave }
+import ./shapes {
+  crisp_line, distance_to_arc, lone_piece, pieces_of, round, scrawl, scribble, wave,
+}
 import ./stroke { Spot, Stroke }
 import ./vault
 
@@ -9,7 +11,7 @@ test "a circle's mirrors all fit, and keep clear of it" {
   pieces = pieces_of([round(point(0, 0), each(60.0, 150.0, 250.0), 0, 360)])
   for piece in pieces {
     expect piece.mirror.fits
-    expect piece.mirror.line.all(corner => piece.arc.distance_to(corner) > 40.0)
+    expect piece.mirror.line.all(corner => distance_to_arc(corner, piece.arc) > 40.0)
   }
 }
 
@@ -70,11 +72,11 @@ test "an arc that's slid to the wall is lit for as long as a mirror fits" (seed:
   for _ in 0..10 {
     outward = plane.rotated(point(1, 0), chance.float() * tau)
     half = plane.rotated(point(5.0 + chance.float() * 60.0, 0), chance.float() * tau)
-    (lead, trail) = (chance.float() * 0.45, chance.float() * 0.45)
+    (start_angle, end_angle) = (chance.float() * 0.45, chance.float() * 0.45)
     var lit: Arc? = none, inside = 0.0, outside = 500.0 - half.length()
     for _ in 0..12 {
       middle = outward * (inside + outside) / 2.0
-      arc = Arc.between(middle - half, middle + half, lead, trail, true)
+      arc = Arc.between(middle - half, middle + half, start_angle, end_angle, true)
       if min(least_reach(arc), least_reach(arc.reversed())) < 499.5 {
         (lit, inside) = (arc, middle.length())
       } else {

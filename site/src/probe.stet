@@ -34,7 +34,7 @@ pub fn at_stop(pieces: [Piece], stop: Int, time: sun.Time) -> Probe? {
   Probe {
     piece_index: stop / stops_an_arc,
     target: place_of(pieces, stop),
-    path: rays.path_from(piece.mirror, facet, sun.light_at(time)),
+    path: rays.path_from(piece.mirror, facet, sun.light_direction(time)),
     bends_right: piece.arc.turn() > 0.0,
     fits: piece.mirror.fits,
   }

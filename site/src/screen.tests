@@ -5,7 +5,7 @@ import ./shapes { crisp_line, lone_piece, pieces_of, round, scrawl, scribble }
 import ./stroke { Spot, Stroke }
 import ./sun
 
-const noon_light = sun.light_at(sun.noon)
+const noon_direction = sun.light_direction(sun.noon)
 
 fn is_at_wall(place: Point) -> Bool { place.length().is_near(500.0, 1e-6) }
 
@@ -26,7 +26,7 @@ fn expect_snug_screen(piece: Piece) {
   expect ends.all(end => end.length() < 500.000001) and plate.from != plate.to
 
   // Every facet is lit. Light that strikes the mirror again doesn't come straight to the screen.
-  paths = piece.mirror.facets.map(facet => rays.path_from(piece.mirror, facet, noon_light))
+  paths = piece.mirror.facets.map(facet => rays.path_from(piece.mirror, facet, noon_direction))
   expect paths.all(path => not path.is_empty())
   traced = paths.filter(path => path.size == 1).map(path => path[0])
   for ray in traced {
@@ -60,10 +60,10 @@ test "a screen is just past its arc, and catches all the noon light with little 
 }
 
 test "a screen is snug for an arc that's long, lopsided or bent past a right angle" {
-  (chord, lead, trail) =
+  (chord, start_angle, end_angle) =
     each((20.0, 1.0, 1.0), (170.0, 0.2, 0.7), (170.0, 0.7, 0.2), (170.0, 0.0, 0.0))
   end = plane.rotated(point(0, -chord), F64(each(-3..=3)) * 0.5)
-  arc = Arc.between(-end / 2.0, end / 2.0, lead, trail, each(true, false))
+  arc = Arc.between(-end / 2.0, end / 2.0, start_angle, end_angle, each(true, false))
   piece = lone_piece(arc, :crisp)
   expect piece.mirror.fits
   expect_snug_screen(piece)
@@ -73,7 +73,7 @@ test "a screen is snug for an arc that's long, lopsided or bent past a right ang
 test "a screen is snug for a line whose rays strike its mirror again, and catches those too" {
   piece = pieces_of([crisp_line(point(0, 0), point(-each(10.0, 11.0, 14.0), -160))])[0]
   expect_snug_screen(piece)
-  traced = rays.trace(piece.mirror, noon_light)
+  traced = rays.trace(piece.mirror, noon_direction)
   expect traced.size > piece.mirror.facets.size and not traced.any(ray => is_at_wall(ray.end()))
 }
 
@@ -95,7 +95,7 @@ test "a tap right by the wall still has its screen" {
 
 test "a marked piece has no screen and no rays, and a glowing one has no screen" {
   marked = pieces_of([crisp_line(point(0, 494), point(0, 400))])[0].mirror
-  expect not marked.fits and marked.screen is none and rays.trace(marked, noon_light).is_empty()
+  expect not marked.fits and marked.screen is none and rays.trace(marked, noon_direction).is_empty()
   expect pieces_of([round(point(0, 0), 150, 0, 360)]).all(piece => piece.mirror.screen is none)
 }
 
@@ -112,7 +112,7 @@ test "at any hour, no ray passes through its own screen" (seed: u64, minutes: i8
   for piece in pieces_of([scrawl(seed, 100).made(:crisp)]) {
     plate = piece.mirror.screen else continue
     for hour in [time, sun.noon + Int(minutes)] {
-      traced = rays.trace(piece.mirror, sun.light_at(hour), stride: 3)
+      traced = rays.trace(piece.mirror, sun.light_direction(hour), stride: 3)
       expect not traced.any(ray => passes_through(ray, plate))
     }
   }
@@ -125,7 +125,7 @@ test "a glowing line's light passes a crisp line's screen" {
   expect both[..alone.size] == alone
 
   plate = both[alone.size].mirror.screen else panic("it should fit")
-  traced = both[..alone.size].flat_map(piece => rays.trace(piece.mirror, noon_light))
+  traced = both[..alone.size].flat_map(piece => rays.trace(piece.mirror, noon_direction))
   expect traced.any(ray => passes_through(ray, plate)) and traced.all(ray => is_at_wall(ray.end()))
 }
 
@@ -133,11 +133,11 @@ test "a crisp line's light keeps within 30 units of it at noon, and reaches the 
   end = each(point(200, 0), point(0, 150))
   drawn = crisp_line(-end, end)
   for piece in pieces_of([drawn]) {
-    for ray in rays.trace(piece.mirror, noon_light) {
+    for ray in rays.trace(piece.mirror, noon_direction) {
       expect [ray.bounce.at, ray.end()].all(at => plane.distance_to_line(at, drawn.places()) < 30.0)
     }
 
-    later = rays.trace(piece.mirror, sun.light_at(15 * 60))
+    later = rays.trace(piece.mirror, sun.light_direction(15 * 60))
     expect not later.is_empty() and later.all(ray => is_at_wall(ray.end()))
   }
 }

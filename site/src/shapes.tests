@@ -45,6 +45,11 @@ pub fn lone_piece(arc: Arc, kind: Kind = :glow) -> Piece {
   piece
 }
 
+// How far a place is from an arc, to within a small part of its bow.
+pub fn distance_to_arc(place: Point, arc: Arc) -> F64 {
+  plane.distance_to_line(place, arc.points(16))
+}
+
 // The far side of a mug, with a radius of 300, from one angle to another.
 pub fn mug(from: F64, to: F64) -> Mirror {
   Mirror(

@@ -2,7 +2,7 @@
 // the marks over that. A fifth adds the light of a stroke while it's being drawn.
 import browser
 import ./dial
-import ./glow
+import ./lighting
 import ./hand
 import ./lens
 import ./marks
@@ -37,27 +37,29 @@ pub view Stage() {
     restart on @stones_canvas, @wipes, @pixels
 
     canvas = @stones_canvas else return
-    pen = paint.begin(canvas, @pixels) else return
-    masonry.paint_vault(pen)
-    dial.paint_track(pen)
+    context = paint.begin(canvas, @pixels) else return
+    masonry.paint_vault(context)
+    dial.paint_track(context)
   }
 
   task paint_fittings {
     restart on @fittings_canvas, @wipes, @pixels, studio.current, studio.built, lens.shows_mirrors
 
     canvas = @fittings_canvas else return
-    pen = paint.begin(canvas, @pixels) else return
-    if lens.shows_mirrors { marks.paint_crisp_fittings(pen, studio.pieces, studio.built) }
+    context = paint.begin(canvas, @pixels) else return
+    if lens.shows_mirrors {
+      marks.paint_crisp_fittings(context, studio.pieces, studio.built)
+    }
   }
 
   task paint_light {
     restart on @light_canvas, @wipes, studio.current, studio.built, sky.time
 
     canvas = @light_canvas else return
-    glow.paint_draft(canvas, studio.pieces, sky.time, studio.built)
+    lighting.paint_draft(canvas, studio.pieces, sky.time, studio.built)
     await until not studio.is_building and not sky.is_day_passing
     await sleep(120ms)
-    await glow.paint_sharp(canvas, studio.pieces, sky.time)
+    await lighting.paint_sharp(canvas, studio.pieces, sky.time)
   }
 
   task paint_marks {
@@ -72,7 +74,7 @@ pub view Stage() {
       lens.followed
 
     canvas = @marks_canvas else return
-    if paint.begin(canvas, @pixels) is some(pen) { paint_over_light(pen) }
+    if paint.begin(canvas, @pixels) is some(context) { paint_over_light(context) }
   }
 
   <div
@@ -90,7 +92,7 @@ pub view Stage() {
     <canvas id="stones" on.mount={@stones_canvas = element}></canvas>
     <canvas id="fittings" on.mount={@fittings_canvas = element}></canvas>
     <canvas id="light" on.mount={@light_canvas = element}></canvas>
-    if hand.shine is not none { <TrailLight/> }
+    if hand.trail is not none { <TrailLight/> }
     <canvas id="marks" on.mount={@marks_canvas = element}></canvas>
     if hand.chalk.is_empty() and studio.current.is_empty() {
       <p class="hint middle">"Draw a curve here" <small>"or tap for a spark"</small></p>
@@ -109,26 +111,26 @@ view TrailLight() {
   task paint_trail {
     restart on @trail_canvas, @wipes, hand.chalk, studio.current, sky.time
 
-    (canvas, lit) = (@trail_canvas else return, hand.shine else return)
-    glow.paint_trail(canvas, lit, studio.pieces, sky.time)
+    (canvas, trail) = (@trail_canvas else return, hand.trail else return)
+    lighting.paint_trail(canvas, trail, studio.pieces, sky.time)
   }
 
   <canvas id="trail" on.mount={@trail_canvas = element}></canvas>
 }
 
-fn paint_over_light(pen: paint.Pen) {
-  marks.paint_pieces(pen, studio.pieces, sky.time, studio.built, lens.shows_mirrors)
+fn paint_over_light(context: paint.Context) {
+  marks.paint_pieces(context, studio.pieces, sky.time, studio.built, lens.shows_mirrors)
   if lens.followed is some(followed) {
-    workings.paint_arcs(pen, studio.pieces)
-    workings.paint_probe(pen, studio.pieces, followed)
+    workings.paint_arcs(context, studio.pieces)
+    workings.paint_probe(context, studio.pieces, followed)
   }
 
   // Away from noon a trail's light has melted, so only chalk can show the line.
-  if sky.is_noon and hand.shine is some(lit) {
-    marks.paint_chalk(pen, lit.unlit(hand.chalk))
+  if sky.is_noon and hand.trail is some(trail) {
+    marks.paint_chalk(context, trail.unlit(hand.chalk))
   } else {
-    marks.paint_chalk(pen, [hand.chalk])
+    marks.paint_chalk(context, [hand.chalk])
   }
 
-  dial.paint_sun(pen, sky.time)
+  dial.paint_sun(context, sky.time)
 }

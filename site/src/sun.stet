@@ -19,7 +19,7 @@ pub fn bearing(time: Time) -> Point {
 }
 
 // The way that sunlight travels.
-pub fn light_at(time: Time) -> Direction {
+pub fn light_direction(time: Time) -> Direction {
   Direction.of(-bearing(time)) else panic("a bearing has a length of 1")
 }
 
@@ -31,7 +31,7 @@ pub fn time_toward(place: Point) -> Time {
 
 pub fn clock_text(time: Time) -> Text { "{time / 60}:{(time % 60).zero_pad(2)}" }
 
-expect light_at(noon).vector() == point(0, 1)
+expect light_direction(noon).vector() == point(0, 1)
 expect plane.distance(bearing(dawn), point(-1, 0)) < 1e-12
 expect time_toward(point(70, -70)) == 15 * 60
 expect time_toward(point(-10, 400)) == dawn and time_toward(point(10, 400)) == dusk

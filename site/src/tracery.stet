@@ -98,9 +98,9 @@ fn arc_over(line: [Point], span: Span) -> Arc {
 
   chord = line[span.to] - line[span.from]
   side = if bows_right(line, span.bend) { 1.0 } else { -1.0 }
-  lead = side * angle_between(heading(line, span.from), chord)
-  trail = side * angle_between(chord, heading(line, span.to))
-  Arc.between(line[span.from], line[span.to], lead, trail, side > 0.0)
+  start_angle = side * angle_between(heading(line, span.from), chord)
+  end_angle = side * angle_between(chord, heading(line, span.to))
+  Arc.between(line[span.from], line[span.to], start_angle, end_angle, side > 0.0)
 }
 
 fn bows_right(line: [Point], bend: Bend) -> Bool {

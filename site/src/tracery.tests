@@ -1,7 +1,7 @@
 import math { pi }
 import random
 import ./plane { distance, point }
-import ./shapes { round, scrawl, scribble, wave }
+import ./shapes { distance_to_arc, round, scrawl, scribble, wave }
 import ./stroke { Spot }
 
 // Where the chain of arcs changes its direction of bend.
@@ -186,6 +186,6 @@ test "no arc stands for more than 170 units or 52° of a line, or strays 3.5 fro
     part = line[span.from..=span.to]
     turned = angle_between(heading(line, span.from), heading(line, span.to))
     expect plane.length_of(part) <= 170.0 and turned.abs().to_degrees() < 52.0
-    expect part.all(place => arcs[i].distance_to(place) <= 3.5)
+    expect part.all(place => distance_to_arc(place, arcs[i]) <= 3.5)
   }
 }

@@ -1,5 +1,5 @@
-// The tests' own tracing of light, with no page. It checks draft.stet and glow.stet, so it mustn't
-// call them.
+// The tests' own tracing of light, with no page. It checks draft.stet and lighting.stet, so it
+// mustn't call them.
 import ./examples { Example }
 import ./film { Film }
 import ./plan { Piece }
@@ -10,7 +10,7 @@ import ./sun
 pub fn traced_film(pieces: [Piece], time: sun.Time, size: Size = 900, stride: Int = 1) -> Film {
   var exposed = Film(size)
   for piece in pieces {
-    for ray in rays.trace(piece.mirror, sun.light_at(time), stride) { exposed.expose(ray) }
+    for ray in rays.trace(piece.mirror, sun.light_direction(time), stride) { exposed.expose(ray) }
   }
 
   exposed

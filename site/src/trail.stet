@@ -18,17 +18,17 @@ const least_tip = 20.0
 const full_stretch = 110.0
 
 // The pieces reach the stroke's spot at `reached`. The first `kept` of them stop at `tip_from`, and
-// their noon light is on `kept_light`.
+// their noon light is on `kept_film`.
 pub type Trail {
   pub readonly pieces: List<Piece> = [],
   pub readonly reached: Int = 0,
   tip_from: Int = 0,
   kept: Int = 0,
-  kept_light: Film,
+  kept_film: Film,
 }
   claim 0 <= @tip_from <= @reached and 0 <= @kept <= @pieces.size
 
-pub fn Trail.new() -> Trail { Trail { kept_light: draft.blank() } }
+pub fn Trail.new() -> Trail { Trail { kept_film: draft.blank() } }
 
 // Catches up with its stroke, which may have grown since the last call.
 pub fn Trail.follow(edit self, drawn: Stroke) {
@@ -55,7 +55,7 @@ pub fn Trail.follow(edit self, drawn: Stroke) {
   @pieces.append(plan([tracery.chain_of(tip)]))
   @reached = last
   if length >= full_stretch {
-    draft.expose(edit @kept_light, @pieces[@kept..], sun.noon)
+    draft.expose(edit @kept_film, @pieces[@kept..], sun.noon)
     (@kept, @tip_from) = (@pieces.size, last)
   }
 }
@@ -68,9 +68,9 @@ pub fn Trail.unlit(self, places: [Point]) -> List<List<Point>> {
 }
 
 // At noon only the tip has to be traced, however long the stroke is.
-pub fn Trail.light_at(self, time: sun.Time) -> Film {
+pub fn Trail.film_at(self, time: sun.Time) -> Film {
   is_noon = time == sun.noon
-  var light = if is_noon { @kept_light } else { draft.blank() }
-  draft.expose(edit light, @pieces[if is_noon { @kept } else { 0 }..], time)
-  light
+  var film = if is_noon { @kept_film } else { draft.blank() }
+  draft.expose(edit film, @pieces[if is_noon { @kept } else { 0 }..], time)
+  film
 }

@@ -1,5 +1,6 @@
 import random
 import ./examples { Example }
+import ./film { amount_at }
 import ./plane { Point, point, rotated }
 import ./shapes { pieces_of, round, wave }
 import ./stroke { Kind }
@@ -32,13 +33,13 @@ fn wandering(seed: u64, radius: F64, kind: Kind) -> Stroke {
 }
 
 // The light at places up to 5 units from this one.
-fn light_round(place: Point, light: Film) -> List<F64> {
-  List.filled_by(49, i => light.light_at(place + point(F64(i % 7 - 3), F64(i / 7 - 3)) * 1.15))
+fn light_round(place: Point, exposed: Film) -> List<F64> {
+  List.filled_by(49, i => amount_at(exposed, place + point(F64(i % 7 - 3), F64(i / 7 - 3)) * 1.15))
 }
 
 // All the light near these places, once it's exposed. Softness spreads it, but doesn't change it.
-fn brightness(places: [Point], light: Film, pieces: [Piece]) -> F64 {
-  film.gain_for(plan.noon_light(pieces)) * places.sum(place => light_round(place, light).sum())
+fn brightness(places: [Point], exposed: Film, pieces: [Piece]) -> F64 {
+  film.gain_for(plan.noon_light(pieces)) * places.sum(place => light_round(place, exposed).sum())
 }
 
 test "after every move, the arcs run unbroken from the start to near the hand" (seed: u64) {
@@ -81,7 +82,7 @@ test "at any hour, the light is just that of its mirrors' rays" {
   (kind, time) = (each(Kind.glow, Kind.crisp), each(720, 721, 540))
   trail = trail_of(wave(3, 40).made(kind))
   expect 0 < trail.kept < trail.pieces.size and trail.pieces.all(piece => piece.kind == kind)
-  expect trail.light_at(time) == traced_film(trail.pieces, time, size: 500)
+  expect trail.film_at(time) == traced_film(trail.pieces, time, size: 500)
 }
 
 test "a line shines about as brightly as it will when it's finished" {
@@ -98,7 +99,7 @@ test "a line shines about as brightly as it will when it's finished" {
   drawn = shape.made(each(Kind.glow, Kind.crisp))
   (trail, finished) = (trail_of(drawn), pieces_of([drawn]))
   places = trail.pieces.flat_map(piece => piece.arc.points(8))
-  shining = brightness(places, trail.light_at(sun.noon), trail.pieces)
+  shining = brightness(places, trail.film_at(sun.noon), trail.pieces)
   expect 0.8 < shining / brightness(places, traced_film(finished, sun.noon), finished) < 1.25
 }
 
@@ -106,9 +107,9 @@ test "away from the wall, a line has no dark gap" (seed: u64, kind: Kind) {
   set_time_limit(2m)
   drawn = wandering(seed, 300, kind)
   trail = trail_of(drawn)
-  light = trail.light_at(sun.noon)
+  exposed = trail.film_at(sun.noon)
   expect trail.pieces.all(piece => piece.mirror.fits)
   for place in drawn.places()[..=trail.reached] {
-    expect light_round(place, light).any(amount => amount > 0.3)
+    expect light_round(place, exposed).any(amount => amount > 0.3)
   }
 }
