@@ -13,13 +13,6 @@ import ./arc { Arc }
 import ./plane { Point, distance }
 import ./vault
 
-// A glowing mirror stands at least this far back along its rays. One that light only skims can
-// still run close beside its arc.
-pub const least_throw = 50.0
-
-// A crisp mirror comes just this near, so that its rays have no room to fan out before their arc.
-pub const crisp_throw = 8.0
-
 // `slacks` looks at only some points of a mirror, so it leaves this much room for those between.
 const wall_margin = 4.0
 
@@ -51,7 +44,7 @@ pub fn Family.mean_throw(self, slack: F64) -> F64 {
 
 // The slack of the nearest mirror that stands `throw` back, and of the furthest that keeps inside
 // the wall. If the first is the greater, no mirror does both.
-pub fn Family.slacks(self, throw: F64 = least_throw) -> (F64, F64) {
+pub fn Family.slacks(self, throw: F64) -> (F64, F64) {
   var least = -F64.infinity(), most = F64.infinity()
   for graze in @grazes {
     room = vault.distance_to_wall(graze.place, -graze.tangent) - wall_margin

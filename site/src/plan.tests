@@ -1,6 +1,7 @@
 import math { tau }
 import random
-import ./plane { distance, point }
+import ./caustic { Family }
+import ./plane { Point, distance, point }
 import ./shapes {
   crisp_line, distance_to_arc, lone_piece, pieces_of, round, scrawl, scribble, wave,
 }
@@ -39,7 +40,7 @@ fn has_roomy_mirror(arc: Arc) -> Bool {
     line = family.mirror(F64(slack))
     if line.any(corner => corner.length() > vault.radius - 6.0) { continue }
     throws = List.filled_by(41, i => (places[i] - line[i]).dot(arc.tangent(F64(i) / 40.0)))
-    if throws.all(throw => throw > caustic.least_throw + 1.0) { return true }
+    if throws.all(throw => throw > 51.0) { return true }
   }
 
   false
