@@ -2,6 +2,7 @@
 import ./film { Film }
 import ./motion
 import ./plan { Piece }
+import ./progress { Progress }
 import ./rays
 import ./sun
 
@@ -10,11 +11,11 @@ const most_rays = 3000
 
 pub fn blank() -> Film { Film(size) }
 
-// Only the first `built` mirrors give light.
-pub fn expose(edit film: Film, pieces: [Piece], time: sun.Time, built: F64 = F64.infinity()) {
+// A mirror gives light only as far as it has gone up.
+pub fn expose(edit film: Film, pieces: [Piece], time: sun.Time, progress: Progress = :all_up) {
   stride = plan.ray_count(pieces) / most_rays + 1
   for i, piece in pieces {
     traced = rays.trace(piece.mirror, sun.light_direction(time), stride)
-    for ray in motion.first_part(traced, motion.share_done(i, built)) { film.expose(ray) }
+    for ray in motion.first_part(traced, progress.share_of(i)) { film.expose(ray) }
   }
 }

@@ -4,6 +4,7 @@ import ./draft
 import ./film { Film, gain_for }
 import ./paint
 import ./plan { Piece }
+import ./progress { Progress }
 import ./rays
 import ./sun
 import ./trail { Trail }
@@ -12,10 +13,9 @@ import ./trail { Trail }
 const sharp_size = 900
 const rays_between_pauses = 3000
 
-// Only the first `built` mirrors give light.
-pub fn paint_draft(canvas: HTMLCanvasElement, pieces: [Piece], time: sun.Time, built: F64) {
+pub fn paint_draft(canvas: HTMLCanvasElement, pieces: [Piece], time: sun.Time, progress: Progress) {
   var film = draft.blank()
-  draft.expose(edit film, pieces, time, built)
+  draft.expose(edit film, pieces, time, progress)
   show(canvas, film, plan.noon_light(pieces))
 }
 

@@ -6,6 +6,7 @@ import ./motion
 import ./paint { Context }
 import ./plan { Piece }
 import ./plane { Point, point }
+import ./progress { Progress }
 import ./rays
 import ./screen { Screen }
 import ./sun
@@ -17,24 +18,24 @@ const chalk = "rgb(222 228 236 / 0.85)"
 const faint_chalk = "rgb(222 228 236 / 0.4)"
 const warning = "#ff6b6b"
 
-// Only the first `built` mirrors have gone up. The other arcs are still chalk.
+// An arc is still chalk as far as its mirror hasn't gone up.
 pub fn paint_pieces(
   context: Context,
   pieces: [Piece],
   time: sun.Time,
-  built: F64,
+  progress: Progress,
   shows_mirrors: Bool,
 ) {
   // Once they're all up, every piece that doesn't fit is marked. No other ever is.
   claim every piece in pieces {
-    if built == F64.infinity() and not piece.mirror.fits { paint_misfit(piece: piece) called }
+    if progress == :all_up and not piece.mirror.fits { paint_misfit(piece: piece) called }
   }
 
   claim before paint_misfit(_, piece) { not piece.mirror.fits }
 
-  if shows_mirrors { paint_mirrors(context, pieces, time, built) }
+  if shows_mirrors { paint_mirrors(context, pieces, time, progress) }
   for i, piece in pieces {
-    share = motion.share_done(i, built)
+    share = progress.share_of(i)
     if share < 1.0 {
       paint.line(
         context,
@@ -48,10 +49,10 @@ pub fn paint_pieces(
   }
 }
 
-fn paint_mirrors(context: Context, pieces: [Piece], time: sun.Time, built: F64) {
+fn paint_mirrors(context: Context, pieces: [Piece], time: sun.Time, progress: Progress) {
   context.global_alpha = opacity_for(pieces)
   for i, piece in pieces {
-    share = motion.share_done(i, built)
+    share = progress.share_of(i)
     if piece.kind == :crisp or not piece.mirror.fits { continue }
     if share == 1.0 { paint_sunbeams(context, piece.mirror, time) }
     paint_mirror(context, motion.first_part(thinned(piece.mirror.line), share))
@@ -62,10 +63,10 @@ fn paint_mirrors(context: Context, pieces: [Piece], time: sun.Time, built: F64) 
 
 // These stand right on the line, so painting them over its light would cut it to pieces. They get
 // no sunbeams, which would be far longer than they are.
-pub fn paint_crisp_fittings(context: Context, pieces: [Piece], built: F64) {
+pub fn paint_crisp_fittings(context: Context, pieces: [Piece], progress: Progress) {
   context.global_alpha = opacity_for(pieces)
   for i, piece in pieces {
-    (plate, share) = (piece.mirror.screen else continue, motion.share_done(i, built))
+    (plate, share) = (piece.mirror.screen else continue, progress.share_of(i))
     if share == 0.0 { continue }
     paint_screen(context, plate, slate)
     paint.line(context, motion.first_part(thinned(piece.mirror.line), share), silver, 1.7)

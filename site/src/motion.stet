@@ -15,9 +15,6 @@ pub fn Stopwatch.next_share_of(edit self, seconds: F64) -> F64 {
   min(@elapsed / seconds, 1.0)
 }
 
-// How much of the item at `index` is done, from 0 to 1, when `done` items are.
-pub fn share_done(index: Int, done: F64) -> F64 { (done - F64(index)).clamp(0.0, 1.0) }
-
 // That share of a list, from its start.
 pub fn first_part<T>(items: [T], share: F64) -> [T] {
   items[..(F64(items.size) * share).ceil().to_int_clamped(0, items.size)]

@@ -41,13 +41,13 @@ fn compose(light: HTMLCanvasElement, pieces: [Piece], time: sun.Time) -> HTMLCan
   paint.disc(context, point(0, 0), stage_width, paint.earth)
   masonry.paint_vault(context)
   dial.paint_track(context)
-  if lens.shows_mirrors { marks.paint_crisp_fittings(context, pieces, F64.infinity()) }
+  if lens.shows_mirrors { marks.paint_crisp_fittings(context, pieces, :all_up) }
 
   context.global_composite_operation = :screen
   context.draw_image(light, -vault.radius, -vault.radius, 2.0 * vault.radius, 2.0 * vault.radius)
   context.global_composite_operation = :source_over
 
-  marks.paint_pieces(context, pieces, time, F64.infinity(), lens.shows_mirrors)
+  marks.paint_pieces(context, pieces, time, :all_up, lens.shows_mirrors)
   dial.paint_sun(context, time)
   canvas
 }

@@ -43,21 +43,26 @@ pub view Stage() {
   }
 
   task paint_fittings {
-    restart on @fittings_canvas, @wipes, @pixels, studio.current, studio.built, lens.shows_mirrors
+    restart on @fittings_canvas,
+      @wipes,
+      @pixels,
+      studio.current,
+      studio.progress,
+      lens.shows_mirrors
 
     canvas = @fittings_canvas else return
     context = paint.begin(canvas, @pixels) else return
     if lens.shows_mirrors {
-      marks.paint_crisp_fittings(context, studio.pieces, studio.built)
+      marks.paint_crisp_fittings(context, studio.pieces, studio.progress)
     }
   }
 
   task paint_light {
-    restart on @light_canvas, @wipes, studio.current, studio.built, sky.time
+    restart on @light_canvas, @wipes, studio.current, studio.progress, sky.time
 
     canvas = @light_canvas else return
-    lighting.paint_draft(canvas, studio.pieces, sky.time, studio.built)
-    await until not studio.is_building and not sky.is_day_passing
+    lighting.paint_draft(canvas, studio.pieces, sky.time, studio.progress)
+    await until studio.progress == :all_up and not sky.is_day_passing
     await sleep(120ms)
     await lighting.paint_sharp(canvas, studio.pieces, sky.time)
   }
@@ -67,7 +72,7 @@ pub view Stage() {
       @wipes,
       @pixels,
       studio.current,
-      studio.built,
+      studio.progress,
       sky.time,
       hand.chalk,
       lens.shows_mirrors,
@@ -119,7 +124,7 @@ view TrailLight() {
 }
 
 fn paint_over_light(context: paint.Context) {
-  marks.paint_pieces(context, studio.pieces, sky.time, studio.built, lens.shows_mirrors)
+  marks.paint_pieces(context, studio.pieces, sky.time, studio.progress, lens.shows_mirrors)
   if lens.followed is some(followed) {
     workings.paint_arcs(context, studio.pieces)
     workings.paint_probe(context, studio.pieces, followed)

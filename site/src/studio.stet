@@ -5,6 +5,7 @@ import ./drawing { Drawing }
 import ./examples { Example }
 import ./motion
 import ./plan { plan }
+import ./progress { Progress }
 import ./stroke { Kind, Stroke }
 
 pub var current = drawing_of(:swan)
@@ -14,27 +15,26 @@ pub live misfit_count = @pieces.count(piece => not piece.mirror.fits)
 // The page opens on a drawing of its own, which makes way for the visitor's first stroke.
 pub var is_opening = true
 
-// New mirrors go up one after another. This is how many are standing, with a fraction for the one
-// that's going up, and it's infinite once they all are.
-pub var built = 0.0
-pub live is_building = @built.is_finite()
+pub var progress = Progress.going_up(0.0)
 
-task build_first_drawing { build_from(0.0) }
+type Pace = in_turn | at_once
 
-action build_from(standing: F64) {
+task raise_first_mirrors { raise_mirrors(:in_turn) }
+
+action raise_mirrors(pace: Pace) {
   restart if running
 
-  remaining = F64(@current.arc_count()) - standing
-  if remaining > 0.0 and motion.is_wanted() {
-    @built = standing
+  count = F64(@current.arc_count())
+  if pace == :in_turn and count > 0.0 and motion.is_wanted() {
+    @progress = :going_up(0.0)
     var watch = await motion.start(), share = 0.0
     while share < 1.0 {
-      share = await watch.next_share_of(min(0.35 + 0.07 * remaining, 2.2))
-      @built = standing + remaining * share
+      share = await watch.next_share_of(min(0.35 + 0.07 * count, 2.2))
+      @progress = :going_up(count * share)
     }
   }
 
-  @built = F64.infinity()
+  @progress = :all_up
 }
 
 var history = undo.History<Drawing>.new(max_steps: 200)
@@ -49,12 +49,12 @@ pub fn make_way() {
   if @is_opening { clear() }
 }
 
-pub fn clear() { change_to(Drawing(), standing: 0.0) }
+pub fn clear() { change_to(Drawing()) }
 
 // The swan isn't worth an Undo to someone who came for another drawing, and has seen nothing else.
 pub fn open(take shared: Drawing) {
   is_untouched = @is_opening and not @can_undo and not @can_redo
-  change_to(shared, standing: 0.0)
+  change_to(shared)
   if is_untouched { @history.clear() }
 }
 
@@ -64,24 +64,24 @@ pub fn reopen() {
   @is_opening = true
 }
 
-pub fn show(example: Example) { change_to(drawing_of(example), standing: 0.0) }
+pub fn show(example: Example) { change_to(drawing_of(example)) }
 
-pub fn make_all(kind: Kind) { change_to(@current.made(kind), standing: 0.0) }
+pub fn make_all(kind: Kind) { change_to(@current.made(kind)) }
 
 // The stroke has been shining, so its mirrors don't wait their turn to go up.
 pub fn add(drawn: Stroke) {
   var next = @current
   if next.add(drawn) {
-    change_to(next, standing: F64.infinity())
+    change_to(next, pace: :at_once)
   } else {
     toasts.show("That stroke would take the vault past its {drawing.most_arcs} mirrors.")
   }
 }
 
-fn change_to(take next: Drawing, standing: F64) {
+fn change_to(take next: Drawing, pace: Pace = :in_turn) {
   @is_opening = false
   if next != @current { @history.record(replace(edit @current, next)) }
-  build_from(standing)
+  raise_mirrors(pace)
 }
 
 pub fn go_back() {
@@ -95,5 +95,5 @@ pub fn go_forward() {
 // What Undo or Redo brings back is the visitor's own, and its mirrors go up at once.
 fn finish_step() {
   @is_opening = false
-  build_from(F64.infinity())
+  raise_mirrors(:at_once)
 }
