@@ -81,7 +81,7 @@ fn begin_work(place: Point, is_finger: Bool) -> Work? {
     sky.stop()
     :moving_sun
   } else if vault.holds(place) {
-    studio.make_way()
+    studio.clear_opening_swan()
     sky.return_to_noon()
     :drawing(Stroke(place, kind: @next_kind), if motion.is_wanted() { Trail() } else { none })
   } else if dial.is_on_track(place) {

@@ -45,7 +45,7 @@ view DrawingTools() {
         <button
           class="ghost small"
           on.click={
-            studio.show(example)
+            studio.show_example(example)
             sky.return_to_noon()
           }
         >

@@ -103,7 +103,7 @@ pub view Stage() {
       <p class="hint middle">"Draw a curve here" <small>"or tap for a spark"</small></p>
     } else if hand.is_out_of_chalk {
       <p class="hint">"That’s as long as one stroke can be"</p>
-    } else if studio.is_opening {
+    } else if studio.is_opening_swan {
       <p class="hint">"Draw on the floor to begin your own"</p>
     }
   </div>

@@ -12,8 +12,9 @@ pub var current = drawing_of(:swan)
 pub live pieces = plan(@current.chains)
 pub live misfit_count = @pieces.count(piece => not piece.mirror.fits)
 
-// The page opens on a drawing of its own, which makes way for the visitor's first stroke.
-pub var is_opening = true
+// The page opens on a swan of its own, which makes way for the visitor's first stroke. A swan that
+// the visitor has chosen, converted or brought back with Undo is theirs, and stays.
+pub var is_opening_swan = true
 
 pub var progress = Progress.going_up(0.0)
 
@@ -45,26 +46,23 @@ fn drawing_of(example: Example) -> Drawing {
   Drawing.of(example.strokes()) else panic("every example fits in the vault")
 }
 
-pub fn make_way() {
-  if @is_opening { clear() }
+// The swan comes back as it is when the page opens, but as a step of Undo.
+pub fn show_opening_swan() { change_to(drawing_of(:swan), is_opening_swan: true) }
+
+pub fn clear_opening_swan() {
+  if @is_opening_swan { clear() }
 }
 
 pub fn clear() { change_to(Drawing()) }
 
+pub fn show_example(example: Example) { change_to(drawing_of(example)) }
+
 // The swan isn't worth an Undo to someone who came for another drawing, and has seen nothing else.
-pub fn open(take shared: Drawing) {
-  is_untouched = @is_opening and not @can_undo and not @can_redo
-  change_to(shared)
+pub fn show_linked(take linked: Drawing) {
+  is_untouched = @is_opening_swan and not @can_undo and not @can_redo
+  change_to(linked)
   if is_untouched { @history.clear() }
 }
-
-// The swan comes back as it is when the page opens, but as a step of Undo.
-pub fn reopen() {
-  show(:swan)
-  @is_opening = true
-}
-
-pub fn show(example: Example) { change_to(drawing_of(example)) }
 
 pub fn make_all(kind: Kind) { change_to(@current.made(kind)) }
 
@@ -78,8 +76,8 @@ pub fn add(drawn: Stroke) {
   }
 }
 
-fn change_to(take next: Drawing, pace: Pace = :in_turn) {
-  @is_opening = false
+fn change_to(take next: Drawing, pace: Pace = :in_turn, is_opening_swan: Bool = false) {
+  @is_opening_swan = is_opening_swan
   if next != @current { @history.record(replace(edit @current, next)) }
   raise_mirrors(pace)
 }
@@ -94,6 +92,6 @@ pub fn go_forward() {
 
 // What Undo or Redo brings back is the visitor's own, and its mirrors go up at once.
 fn finish_step() {
-  @is_opening = false
+  @is_opening_swan = false
   raise_mirrors(:at_once)
 }
