@@ -2,7 +2,7 @@ import test_tabs { BrowserTab, TestColor, wait }
 import ./canvases { across, color_on, is_warning }
 import ./examples { Example }
 import ./photo { Photo }
-import ./plane { Point }
+import ./plane { Point, point }
 import ./shapes { pieces_of }
 import ./stroke { Stroke }
 import ./tracing { traced_example }

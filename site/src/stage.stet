@@ -1,16 +1,13 @@
-// The vault, as four canvases: the stones, the crisp mirrors and screens on them, the light, and
-// the marks over that. A fifth adds the light of a stroke while it's being drawn.
+// The vault, as a canvas for each layer. layers.stet says what's on each, and what lies over what.
 import browser
-import ./dial
-import ./lighting
 import ./hand
+import ./layers { Scene }
 import ./lens
-import ./marks
-import ./masonry
+import ./lighting
 import ./paint
+import ./plane { Point }
 import ./sky
 import ./studio
-import ./workings
 
 // When the browser's graphics restart, it gives each canvas back blank. This counts those, and
 // every task that paints a canvas restarts on it.
@@ -38,8 +35,7 @@ pub view Stage() {
 
     canvas = @stones_canvas else return
     context = paint.begin(canvas, @pixels) else return
-    masonry.paint_vault(context)
-    dial.paint_track(context)
+    layers.paint_ground(context)
   }
 
   task paint_fittings {
@@ -52,9 +48,7 @@ pub view Stage() {
 
     canvas = @fittings_canvas else return
     context = paint.begin(canvas, @pixels) else return
-    if lens.shows_mirrors {
-      marks.paint_crisp_fittings(context, studio.pieces, studio.progress)
-    }
+    layers.paint_under_light(context, studio.pieces, studio.progress, lens.shows_mirrors)
   }
 
   task paint_light {
@@ -79,7 +73,15 @@ pub view Stage() {
       lens.followed
 
     canvas = @marks_canvas else return
-    if paint.begin(canvas, @pixels) is some(context) { paint_over_light(context) }
+    context = paint.begin(canvas, @pixels) else return
+    scene = Scene {
+      pieces: studio.pieces,
+      time: sky.time,
+      progress: studio.progress,
+      shows_mirrors: lens.shows_mirrors,
+    }
+
+    layers.paint_over_light(context, scene, lens.followed, chalk_lines())
   }
 
   <div
@@ -123,19 +125,7 @@ view TrailLight() {
   <canvas id="trail" on.mount={@trail_canvas = element}></canvas>
 }
 
-fn paint_over_light(context: paint.Context) {
-  marks.paint_pieces(context, studio.pieces, sky.time, studio.progress, lens.shows_mirrors)
-  if lens.followed is some(followed) {
-    workings.paint_arcs(context, studio.pieces)
-    workings.paint_probe(context, studio.pieces, followed)
-  }
-
-  // Away from noon a trail's light has melted, so only chalk can show the line.
-  if sky.is_noon and hand.trail is some(trail) {
-    marks.paint_chalk(context, trail.unlit(hand.chalk))
-  } else {
-    marks.paint_chalk(context, [hand.chalk])
-  }
-
-  dial.paint_sun(context, sky.time)
+// Away from noon a trail's light has melted, so only chalk can show the line.
+fn chalk_lines() -> List<List<Point>> {
+  if sky.is_noon and hand.trail is some(trail) { trail.unlit(hand.chalk) } else { [hand.chalk] }
 }

@@ -1,6 +1,6 @@
 // Paints how a drawing was cut into arcs, and the path of one ray.
 import browser
-import ./marks
+import ./fittings
 import ./paint { Context }
 import ./plan { Piece }
 import ./plane { Point, angle_between }
@@ -31,7 +31,7 @@ pub fn paint_arcs(context: Context, pieces: [Piece]) {
 pub fn paint_probe(context: Context, pieces: [Piece], followed: Probe) {
   strip = pieces[followed.piece_index].mirror
   if followed.fits { paint.line(context, strip.line, "#e4f2ff", 4) }
-  if strip.screen is some(plate) { marks.paint_screen(context, plate, ray_color) }
+  if strip.screen is some(plate) { fittings.paint_screen(context, plate, ray_color) }
 
   if followed.path.first() is some(first) {
     bounce = first.bounce
